@@ -1,0 +1,83 @@
+// Draws the spring and its grains, cell by cell.
+import extra/tui { Color, Frame, Style }
+import ./bed { Bed, rim }
+import ./grain { Grain }
+
+const column_cells = 5
+
+// There's open water above the rim, for the grains that a pulse lifts.
+const water_rows = rim + 4
+
+// The surface, the water, the floor and a row beneath it.
+pub const spring_rows = water_rows + 3
+
+const floor_row = water_rows + 1
+const rock: Color = :rgb(84, 72, 62)
+const foam: Color = :rgb(150, 225, 240)
+
+table color_of(grain: Grain) -> Color {
+  :chalk  => :rgb(240, 234, 214)
+  :shell  => :rgb(232, 184, 200)
+  :amber  => :rgb(226, 162, 60)
+  :jade   => :rgb(96, 178, 128)
+  :slate  => :rgb(116, 124, 156)
+  :garnet => :rgb(208, 24, 64)
+}
+
+// The dots count a grain's weight. Every face differs, so that the game works without color.
+table face_of(grain: Grain) -> Str {
+  :chalk  => " • "
+  :shell  => " ○ "
+  :amber  => "• •"
+  :jade   => "○ ○"
+  :slate  => "•••"
+  :garnet => "◆◆◆"
+}
+
+fn style_of(grain: Grain) -> Style {
+  ink: Color = if grain is :garnet { :rgb(255, 220, 226) } else { :rgb(36, 34, 44) }
+  Style { color: ink, background: color_of(grain) }
+}
+
+// The width of a spring, with a bank on each side.
+pub fn spring_cells(bed: Bed) -> Size { (bed.width() + 2) * column_cells }
+
+// The screen's row for a height above the floor.
+fn row_at(height: Int) -> Int { water_rows - height }
+
+// The screen's cell at the middle of a column.
+fn middle_of(column: Int) -> Int { (column + 1) * column_cells + column_cells / 2 }
+
+// The water darkens with depth.
+fn water_at(height: Int) -> Color { :rgb(8, u8(30 + 3 * height), u8(52 + 4 * height)) }
+
+pub fn spring(edit frame: Frame, bed: Bed) {
+  basin(edit frame, bed)
+  for column, grains in bed.columns {
+    for height, grain in grains {
+      edges = Style { color: color_of(grain), background: water_at(height) }
+      frame.put(middle_of(column) - 2, row_at(height), "▐   ▌", edges)
+      frame.put(middle_of(column) - 1, row_at(height), face_of(grain), style_of(grain))
+    }
+  }
+}
+
+fn basin(edit frame: Frame, bed: Bed) {
+  cells = spring_cells(bed)
+  stone = Style { color: :rgb(130, 114, 98), background: rock }
+  frame.put(0, 0, "~".repeat(cells), Style { color: foam, background: water_at(water_rows) })
+  for height in 0..water_rows {
+    frame.put(0, row_at(height), " ".repeat(cells), Style { background: water_at(height) })
+  }
+
+  for height in 0..rim {
+    for left in [0, cells - column_cells] {
+      frame.put(left, row_at(height), "░".repeat(column_cells), stone)
+    }
+  }
+
+  frame.put(0, floor_row, "░".repeat(cells), stone)
+  for vent in 0..bed.width() {
+    frame.put(middle_of(vent) - 1, floor_row, " △ ", Style { color: foam, background: rock })
+  }
+}

@@ -1,0 +1,15 @@
+import ./sketch { bed_of }
+
+test "columns stand on their vents, between the banks" {
+  bed = bed_of("Sa||G")
+  var frame = Frame.new((spring_cells(bed), spring_rows))
+  spring(edit frame, bed)
+  expect frame.text().lines()[floor_row - 2..floor_row + 1]
+    == ["░░░░░▐• •▌          ░░░░░", "░░░░░▐•••▌     ▐◆◆◆▌░░░░░", "░░░░░░ △ ░░ △ ░░ △ ░░░░░░"]
+}
+
+test "a face shows a grain's weight and kind without color" {
+  grain = each(Grain.all)
+  expect face_of(grain).replace(" ", "").char_count() == grain.weight
+  expect Grain.all.count(other => face_of(other) == face_of(grain)) == 1
+}
