@@ -10,3 +10,17 @@ pub table Grain | weight: Weight {
   slate         | 3
   garnet        | 3
 }
+
+// The order in which grains drop out of the water. Those of one weight keep their order.
+pub fn heaviest_first(grains: [Grain]) -> List<Grain> {
+  claim is_permutation(result, grains)
+  claim is_heaviest_first(result)
+
+  grains.sorted_by(grain => -grain.weight)
+}
+
+pub spec fn is_heaviest_first(grains: [Grain]) -> Bool {
+  every later in 0..grains.size {
+    every earlier in 0..later { grains[earlier].weight >= grains[later].weight }
+  }
+}
