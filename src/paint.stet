@@ -1,14 +1,15 @@
 // Draws the spring and its grains, cell by cell.
-import extra/tui { Color, Frame, Style }
+import extra/tui { Color, Frame, Run, Style }
 import ./bed { Bed, rim }
 import ./grain { Grain }
+import ./pulse { Pulse }
 
 const column_cells = 5
 
 // There's open water above the rim, for the grains that a pulse lifts.
 const water_rows = rim + 4
 
-// The surface, the water, the floor and a row beneath it.
+// The surface, the water, the floor and the vents' numbers.
 pub const spring_rows = water_rows + 3
 
 const floor_row = water_rows + 1
@@ -39,6 +40,9 @@ fn style_of(grain: Grain) -> Style {
   Style { color: ink, background: color_of(grain) }
 }
 
+// A grain, to put in a line of text.
+pub fn swatch(grain: Grain) -> Run { Run { text: face_of(grain), style: style_of(grain) } }
+
 // The width of a spring, with a bank on each side.
 pub fn spring_cells(bed: Bed) -> Size { (bed.width() + 2) * column_cells }
 
@@ -62,6 +66,34 @@ pub fn spring(edit frame: Frame, bed: Bed) {
   }
 }
 
+// Marks the grains that a pulse would lift. The left bank shows the force that's left for each of
+// them, and for the first that stays.
+pub fn aim(edit frame: Frame, bed: Bed, pulse: Pulse) {
+  open_vent(edit frame, pulse.vent)
+  column = bed.columns[pulse.vent]
+  lifted = pulse.lift(column)
+  for height in 0..lifted {
+    jet = Style { color: foam, background: :rgb(24, 112, 168), bold: true }
+    for side in [-2, 2] {
+      frame.put(middle_of(pulse.vent) + side, row_at(height), "↑", jet)
+    }
+  }
+
+  for height in 0..min(lifted + 1, column.size) {
+    force_left = pulse.force() - column[..height].sum(grain => grain.weight)
+    color: Color = if height < lifted { foam } else { :rgb(255, 140, 120) }
+    frame.put(0, row_at(height), "{force_left}  ".pad_start(column_cells), Style {
+      color,
+      background: rock,
+    })
+  }
+}
+
+fn open_vent(edit frame: Frame, vent: Size) {
+  frame.put(middle_of(vent) - 1, floor_row, " ▲ ", Style { color: rock, background: foam })
+  frame.put(middle_of(vent) - 1, floor_row + 1, "[{vent + 1}]", Style { color: :cyan, bold: true })
+}
+
 fn basin(edit frame: Frame, bed: Bed) {
   cells = spring_cells(bed)
   stone = Style { color: :rgb(130, 114, 98), background: rock }
@@ -79,5 +111,6 @@ fn basin(edit frame: Frame, bed: Bed) {
   frame.put(0, floor_row, "░".repeat(cells), stone)
   for vent in 0..bed.width() {
     frame.put(middle_of(vent) - 1, floor_row, " △ ", Style { color: foam, background: rock })
+    frame.put(middle_of(vent), floor_row + 1, "{vent + 1}", Style { dim: true })
   }
 }

@@ -13,3 +13,17 @@ test "a face shows a grain's weight and kind without color" {
   expect face_of(grain).replace(" ", "").char_count() == grain.weight
   expect Grain.all.count(other => face_of(other) == face_of(grain)) == 1
 }
+
+test "the bank counts down the force, as far as the first grain that stays" {
+  bed = bed_of("Saac")
+  var frame = Frame.new((spring_cells(bed), spring_rows))
+  spring(edit frame, bed)
+  aim(edit frame, bed, Pulse { vent: 0, strength: 2 })
+  expect frame.text().lines()[floor_row - 4..floor_row + 1] == [
+    "░░░░░▐ • ▌░░░░░",
+    "  1  ▐• •▌░░░░░",
+    "  3  ↑• •↑░░░░░",
+    "  6  ↑•••↑░░░░░",
+    "░░░░░░ ▲ ░░░░░░",
+  ]
+}

@@ -1,0 +1,49 @@
+// A bed, the pulses that were run on it, and the bed that each of them left.
+import ./bed { Bed }
+import ./grain { Grain }
+import ./pulse { Pulse }
+
+pub type Trail { pub readonly beds: List<Bed>, pub readonly pulses: List<Pulse> }
+  claim @beds.size == @pulses.size + 1
+  claim every bed in @beds { bed.width() == @beds[0].width() }
+  claim every pulse in @pulses { pulse.vent < @beds[0].width() }
+
+  // A bed changes only by a pulse.
+  claim every at, pulse in @pulses { @beds[at + 1] == @beds[at].after(pulse) }
+
+  // However many pulses are run or undone, the grains are those that the first bed had.
+  claim every bed in @beds {
+    every kind: Grain { bed.count(kind) == @beds[0].count(kind) }
+  }
+
+pub fn Trail.new(take start: Bed) -> Trail { Trail { beds: [start], pulses: [] } }
+
+pub fn Trail.start(self) -> read Bed { @beds[0] }
+pub fn Trail.end(self) -> read Bed { @beds[@pulses.size] }
+
+pub fn Trail.run(edit self, pulse: Pulse) {
+  require pulse.vent < @end().width()
+
+  claim @pulses == old @pulses + [pulse]
+  claim @beds[..@pulses.size] == old @beds
+
+  @beds.push(@end().after(pulse))
+  @pulses.push(pulse)
+}
+
+// Takes back the last pulse, if there is one.
+pub fn Trail.undo(edit self) {
+  if @pulses.pop() is not none { _ = @beds.pop() }
+}
+
+// Undo gives back exactly the beds that there were before the pulse.
+pub fn undo_restores(trail: Trail, pulse: Pulse) -> Bool {
+  require pulse.vent < trail.end().width()
+
+  claim result
+
+  var tried = trail
+  tried.run(pulse)
+  tried.undo()
+  tried == trail
+}
