@@ -11,6 +11,11 @@ pub data Pulse { vent: Size, strength: Strength }
 
 pub fn Pulse.force(self) -> Size { @strength * force_per_strength }
 
+// Returns the least strength that lifts all of these grains, or none if they're too heavy.
+pub fn strength_to_lift(grains: [Grain]) -> Strength? {
+  Strength.of(grains.sum(grain => grain.weight).ceil_div(force_per_strength))
+}
+
 // Returns how many of a column's grains rise, counting from the floor.
 pub fn Pulse.lift(self, column: [Grain]) -> Size {
   claim result <= column.size

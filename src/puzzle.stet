@@ -1,0 +1,49 @@
+// A puzzle: a goal, and the hidden pulses that reach it.
+import ./bed { Bed }
+import ./grain { Grain }
+import ./pulse { Pulse }
+import ./trail { Trail }
+
+pub type Goal = picture(Bed) | garnets
+
+pub fn Goal.is_met(self, bed: Bed) -> Bool {
+  claim if self is :picture(picture) { result == (bed.columns == picture.columns) }
+  claim if self is :garnets {
+    result == every column in bed.columns {
+      every height, grain in column { grain != :garnet or height == column.size - 1 }
+    }
+  }
+
+  match self {
+    :picture(picture) => bed == picture
+    :garnets => not bed.columns.any(column => buries_garnet(column))
+  }
+}
+
+pub fn buries_garnet(column: [Grain]) -> Bool {
+  column.find(:garnet) is some(height) and height < column.size - 1
+}
+
+pub type Puzzle { pub readonly title: Text, pub readonly goal: Goal, pub readonly hidden: Trail }
+  // The hidden pulses solve it, and it isn't solved until the last of them.
+  claim @hidden.pulses.size > 0 and @goal.is_met(@hidden.end())
+  claim every at in 0..@hidden.pulses.size { not @goal.is_met(@hidden.beds[at]) }
+
+// Makes a puzzle by running the pulses. Returns none unless the last is the first to meet the goal,
+// so whatever proposes them needn't be trusted.
+pub fn Puzzle.from_pulses(
+  title: Str,
+  take goal: Goal,
+  take start: Bed,
+  pulses: [Pulse],
+) -> Puzzle? {
+  var hidden = Trail(start)
+  for pulse in pulses { hidden.run(pulse) }
+
+  first_solved = try hidden.beds.find_where(bed => goal.is_met(bed))
+  if pulses.is_empty() or first_solved != hidden.pulses.size { return none }
+  Puzzle { title, goal, hidden }
+}
+
+// The number of pulses to aim for.
+pub fn Puzzle.par(self) -> Size { @hidden.pulses.size }
