@@ -77,7 +77,7 @@ fn step_back(bed: Bed, vent: Size, lifted: Size, edit rng: Rng) -> StepBack? {
   if columns[vent].size + lifted > rim { return none }
   pulse = Pulse { vent, strength: try strength_to_lift(gathered) }
   rng.shuffle(edit gathered)
-  columns[vent] = gathered + columns[vent]
+  for height, grain in gathered { columns[vent].insert(height, grain) }
   before = Bed(columns)
   if before == bed or before.after(pulse) != bed { return none }
   StepBack { before, pulse, lifted }

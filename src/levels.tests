@@ -17,5 +17,10 @@ test "the first hundred puzzles, and the very last, can be solved" {
 }
 
 test "the puzzles start easy and get harder" {
-  expect List.filled_by(12, at => puzzle_at(at + 1).par()) == [1, 2, 2, 3, 3, 4, 4, 5, 5, 6, 6, 7]
+  expect List.filled_by(12, at => puzzle_at(at + 1).par()) == [1, 2, 2, 2, 3, 3, 3, 4, 4, 4, 5, 4]
+}
+
+test "every third puzzle has garnets" {
+  level = each(1..=9)
+  expect (puzzle_at(level).goal is :garnets) == (level is 3 | 6 | 9)
 }
