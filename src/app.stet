@@ -1,22 +1,49 @@
 // The state of the interface, and what the player can do to it. It knows nothing about the screen.
-import ./bed { Bed }
+import ./game { Game, Refusal }
+import ./levels { Level, puzzle_at }
 import ./pulse { Pulse, Strength }
-import ./trail { Trail }
 
-// `aim` is the pulse that would be sent next.
-pub type App { pub readonly played: Trail, pub readonly aim: Pulse }
+const first_aim = Pulse { vent: 0, strength: 1 }
 
-pub fn App.new() -> App {
-  bed = Bed([[:slate, :jade], [:chalk, :garnet, :amber, :shell], [:slate]])
-  App { played: Trail(bed), aim: Pulse { vent: 0, strength: 1 } }
+pub type Notice = refused(Refusal)
+
+pub type App {
+  pub readonly level: Level,
+  pub readonly game: Game,
+  // The pulse that would be sent next.
+  pub readonly aim: Pulse = first_aim,
+  // The answer to the player's last key, if it needed one.
+  pub readonly notice: Notice? = none,
+  // The other puzzles that have been opened, as they were left.
+  shelved: Map<Level, Frozen<Game>> = Map(),
 }
+  claim @aim.vent < @game.played.start().width()
+
+pub fn App.new(level: Level) -> App { App { level, game: Game(puzzle_at(level)) } }
+
+// Clears away what the last key left on the screen.
+pub fn App.dismiss(edit self) { @notice = none }
 
 // A vent or a strength that doesn't exist is ignored.
 pub fn App.aim_at(edit self, vent: Int, strength: Int) {
-  if 0 <= vent < @played.end().width() and Strength.of(strength) is some(valid) {
+  if 0 <= vent < @game.bed().width() and Strength.of(strength) is some(valid) {
     @aim = Pulse { vent, strength: valid }
   }
 }
 
-pub fn App.fire(edit self) { @played.run(@aim) }
-pub fn App.undo(edit self) { @played.undo() }
+pub fn App.fire(edit self) {
+  @game.fire(@aim) catch refusal { @notice = :refused(refusal) }
+}
+
+pub fn App.undo(edit self) { @game.undo() }
+pub fn App.restart(edit self) { @game.restart() }
+
+// Goes this many puzzles forward or back, if there's a puzzle there.
+pub fn App.change_puzzle(edit self, offset: Int) {
+  number = @level.checked_add(offset) else return
+  level = Level.of(number) else return
+  @shelved[@level] = Frozen.of(@game)
+  @game = if @shelved.swap_remove(level) is some(left) { left } else { Game(puzzle_at(level)) }
+  @level = level
+  @aim = first_aim
+}

@@ -18,6 +18,9 @@ pub fn Bed.new(take columns: List<List<Grain>>) -> Bed {
 
 pub fn Bed.width(self) -> Size { @columns.size }
 
+// Returns what each column has at this height.
+pub fn Bed.layer(self, height: Size) -> List<Grain?> { @columns.map(column => column.get(height)) }
+
 pub spec fn Bed.count(self, kind: Grain) -> Int { count_in(@columns, kind) }
 
 spec fn count_in(columns: [List<Grain>], kind: Grain) -> Int {

@@ -1,4 +1,4 @@
-// sand
+// sand [PUZZLE]
 //
 // Plays Sand in the Spring on the terminal until the player quits.
 import cli
@@ -7,10 +7,15 @@ import screen_io { ScreenIo }
 import terminal
 import extra/term_ui as ui
 import ./app { App }
+import ./levels { Level }
 import ./view
 
 // Sand in the Spring: sort grains with pulses of water.
-data Options is cli.Cli {}
+data Options {
+  puzzle: Level = 1,  // the number of the puzzle to start at
+}
+
+Options is cli.Cli { puzzle as "PUZZLE" }
 
 // How long the program has to finish after a signal such as SIGTERM.
 const time_to_stop = 5s
@@ -29,8 +34,8 @@ fn run_on_screen(edit app: App) -> ui.Ending {
 }
 
 fn main() -> u8 {
-  _ = cli.read<Options>("sand") catch e { return cli.report(e) }
-  var app = App.new()
+  options = cli.read<Options>("sand") catch e { return cli.report(e) }
+  var app = App(options.puzzle)
   ending = run_on_screen(edit app) catch e {
     return io.report(1, "sand: can't use the terminal: {e}")
   }

@@ -35,3 +35,16 @@ test "it says so if there's no terminal" {
   Terminal.attached = false
   expect main() == 1 and Log.lines.any(line => line.contains("can't use the terminal"))
 }
+
+test "it starts at the puzzle that's named" {
+  run_as_written()
+  Env.arguments = ["2"]
+  Stdin.after(1s, "q")
+  expect main() == 0 and Stdout.out.contains("Shoreline")
+}
+
+test "a puzzle that doesn't exist is refused" {
+  run_as_written()
+  Env.arguments = [each("0", "-1", "two", "9223372036854775808")]
+  expect main() == 2
+}

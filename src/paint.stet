@@ -3,6 +3,7 @@ import extra/tui { Color, Frame, Run, Style }
 import ./bed { Bed, rim }
 import ./grain { Grain }
 import ./pulse { Pulse }
+import ./puzzle { Goal }
 
 const column_cells = 5
 
@@ -11,6 +12,8 @@ const water_rows = rim + 4
 
 // The surface, the water, the floor and the vents' numbers.
 pub const spring_rows = water_rows + 3
+
+pub const goal_cells = 26
 
 const floor_row = water_rows + 1
 const rock: Color = :rgb(84, 72, 62)
@@ -112,5 +115,55 @@ fn basin(edit frame: Frame, bed: Bed) {
   for vent in 0..bed.width() {
     frame.put(middle_of(vent) - 1, floor_row, " △ ", Style { color: foam, background: rock })
     frame.put(middle_of(vent), floor_row + 1, "{vent + 1}", Style { dim: true })
+  }
+}
+
+// Draws the goal level with the spring's floor, and shows how much of it the bed meets.
+pub fn goal(edit frame: Frame, wanted: Goal, bed: Bed) {
+  match wanted {
+    :picture(picture) => picture_goal(edit frame, picture, bed)
+    :garnets => garnet_goal(edit frame, bed)
+  }
+}
+
+const done = Style { color: :green, bold: true }
+
+fn picture_goal(edit frame: Frame, picture: Bed, bed: Bed) {
+  depth = picture.columns.map(column => column.size).max() else 0
+  frame.put(1, row_at(depth + 1), "Make this picture", Style { bold: true })
+  border = "───".repeat(picture.width())
+  frame.put(1, row_at(depth), "╭{border}╮", Style {})
+  frame.put(1, floor_row, "╰{border}╯", Style {})
+  for height in 0..depth {
+    band = picture.layer(height)
+    var runs: List<Run> = [Run { text: "│" }]
+    for place in band {
+      runs.push(place.map(grain => swatch(grain)) else Run { text: "   " })
+    }
+
+    runs.push(Run { text: "│" })
+    if bed.layer(height) == band { runs.push(Run { text: " ✓", style: done }) }
+    frame.put_row(1, row_at(height), runs)
+  }
+}
+
+fn garnet_goal(edit frame: Frame, bed: Bed) {
+  var row = row_at(6)
+  frame.put(1, row, "Have every garnet on", Style { bold: true })
+  frame.put(1, row + 1, "the surface at once", Style { bold: true })
+  row += 3
+  for vent, column in bed.columns {
+    for height, grain in column {
+      if grain != :garnet { continue }
+      cover = column.size - 1 - height
+      state = if cover == 0 {
+        Run { text: "on top ✓", style: done }
+      } else {
+        Run { text: "under {cover}" }
+      }
+
+      frame.put_row(1, row, [swatch(grain), Run { text: " Vent {vent + 1}: " }, state])
+      row += 1
+    }
   }
 }

@@ -27,3 +27,14 @@ test "the bank counts down the force, as far as the first grain that stays" {
     "░░░░░░ ▲ ░░░░░░",
   ]
 }
+
+fn goal_text(wanted: Goal, sketch: Str) -> Text {
+  var frame = Frame.new((goal_cells, spring_rows))
+  goal(edit frame, wanted, bed_of(sketch))
+  frame.text()
+}
+
+test "the goal ticks off finished bands and uncovered garnets" {
+  expect goal_text(:picture(bed_of("Sc|Sc")), "Scc|S").contains("│ •  • │\n │••••••│ ✓\n")
+  expect goal_text(:garnets, "Gcc|SG").contains("Vent 1: under 2\n ◆◆◆ Vent 2: on top ✓")
+}

@@ -1,26 +1,70 @@
 // What the screen shows, and what each key does.
 import extra/term_ui as ui
-import extra/tui { Run, Style }
-import ./app { App }
+import extra/tui { Frame, Run, Style }
+import ./app { App, Notice }
 import ./bed { Bed, drift }
+import ./game { Game, max_stars }
 import ./grain { heaviest_first }
 import ./paint
 import ./pulse { Pulse, max_strength }
+import ./puzzle { Goal }
 
 const accent = Style { color: :cyan, bold: true }
+const gold = Style { color: :yellow, bold: true }
+const screen_columns = 80
+const screen_rows = 24
 
 pub fn show(edit app: App) {
-  ui.label("Sand in the Spring", style: accent)
-  ui.canvas(height: :fixed(paint.spring_rows), (edit frame) => {
-    paint.spring(edit frame, app.played.end())
-    paint.aim(edit frame, app.played.end(), app.aim)
+  ui.intercept_keys(_ => {
+    app.dismiss()
+    false
   })
 
-  strength_line(app.aim)
-  forecast_line(app.played.end(), app.aim)
+  centered(() => play_screen(app))
   play_keys(edit app)
-  if ui.is_pressed(:char('q'), help: "quit") { ui.quit() }
-  ui.key_help()
+  if ui.is_pressed(:char('q')) { ui.quit() }
+}
+
+fn centered(screen: fn()) {
+  ui.with_size((columns, rows) => {
+    if columns < screen_columns or rows < screen_rows {
+      return ui.text(
+        "Enlarge the terminal to {screen_columns} by {screen_rows}, or press q to quit."
+      )
+    }
+
+    margins = (Size((columns - screen_columns) / 2 + 1), Size((rows - screen_rows) / 2))
+    ui.column(padding: margins, () => screen())
+  })
+}
+
+fn play_screen(app: App) {
+  game = app.game
+  heading(app, "Pulses {game.played.pulses.size}   Par {game.puzzle.par()}")
+  board(game.puzzle.goal, game.bed(), (edit frame) => {
+    paint.spring(edit frame, game.bed())
+    if not game.is_solved() { paint.aim(edit frame, game.bed(), app.aim) }
+  })
+
+  ui.column(height: :fixed(3), () => {
+    if game.is_solved() {
+      solved_lines(game)
+    } else {
+      strength_line(app.aim)
+      forecast_line(game.bed(), app.aim)
+    }
+
+    if app.notice is some(notice) { ui.label(notice_text(notice), style: gold, align: :center) }
+  })
+
+  key_line([
+    ("←→", "vent"),
+    ("↑↓", "strength"),
+    ("Space", "pulse"),
+    ("u", "undo"),
+    ("x", "start over"),
+  ])
+  key_line([("n/p", "next/previous"), ("q", "quit")])
 }
 
 fn play_keys(edit app: App) {
@@ -33,25 +77,33 @@ fn play_keys(edit app: App) {
     if ui.is_pressed(:char(digit)) { app.aim_at(at, strength) }
   }
 
-  if ui.is_pressed(:char(' '), help: "pulse") { app.fire() }
-  if ui.is_pressed(:char('u'), help: "undo") { app.undo() }
+  if ui.is_pressed(:char(' ')) or ui.is_pressed(:enter) { app.fire() }
+  if ui.is_pressed(:char('u')) { app.undo() }
+  if ui.is_pressed(:char('x')) { app.restart() }
+  if ui.is_pressed(:char('n')) { app.change_puzzle(1) }
+  if ui.is_pressed(:char('p')) { app.change_puzzle(-1) }
 }
 
 fn strength_line(pulse: Pulse) {
-  ui.styled_text([
-    Run { text: "Vent {pulse.vent + 1}   Strength {pulse.strength} " },
-    Run {
-      text: "■".repeat(pulse.strength) + "□".repeat(max_strength - pulse.strength),
-      style: accent,
-    },
-    Run { text: "   Force {pulse.force()}" },
-  ])
+  ui.styled_text(
+    [
+      Run { text: "Vent {pulse.vent + 1}   Strength {pulse.strength} " },
+      Run {
+        text: "■".repeat(pulse.strength) + "□".repeat(max_strength - pulse.strength),
+        style: accent,
+      },
+      Run { text: "   Force {pulse.force()}" },
+    ],
+    align: :center,
+  )
 }
 
 // Lists the grains that a pulse would lift, in the order that they'd drop.
 fn forecast_line(bed: Bed, pulse: Pulse) {
   column = bed.columns[pulse.vent]
-  if column.is_empty() { return ui.label("There are no grains above this vent.") }
+  if column.is_empty() {
+    return ui.label("There are no grains above this vent.", align: :center)
+  }
 
   var runs: List<Run> = [Run { text: "Will drop " }]
   for turn, grain in heaviest_first(column[..pulse.lift(column)]) {
@@ -59,5 +111,49 @@ fn forecast_line(bed: Bed, pulse: Pulse) {
     runs.push(Run { text: ["← ", "↓ ", "→ "][drift(turn) + 1] })
   }
 
-  ui.styled_text(runs, wraps: false)
+  ui.styled_text(runs, wraps: false, align: :center)
+}
+
+fn solved_lines(game: Game) {
+  stars = "★ ".repeat(game.stars()) + "☆ ".repeat(max_stars - game.stars())
+  count = game.played.pulses.size.with_noun("pulse", "pulses")
+  ui.label("{stars} Solved in {count}!", style: gold, align: :center)
+  ui.label("Press n for the next puzzle.", align: :center)
+}
+
+fn notice_text(notice: Notice) -> Text {
+  match notice {
+    :refused(:solved) => "The spring is at rest. To play this one again, press u or x."
+    :refused(:nothing_to_lift) => "That would lift nothing, so it isn't counted."
+  }
+}
+
+fn heading(app: App, status: Str) {
+  ui.row(gap: 3, () => {
+    ui.label("Sand in the Spring", style: accent)
+    ui.label("Puzzle {app.level}: {app.game.puzzle.title}", width: :fill)
+    ui.label(status)
+  })
+
+  ui.separator()
+}
+
+// Puts the goal beside the spring, which `draw_spring` paints on a frame of its own.
+fn board(goal: Goal, bed: Bed, draw_spring: fn(edit Frame)) {
+  ui.row(height: :fixed(paint.spring_rows), gap: 2, () => {
+    ui.spacer()
+    ui.canvas(width: :fixed(paint.spring_cells(bed)), (edit frame) => draw_spring(edit frame))
+    ui.canvas(width: :fixed(paint.goal_cells), (edit frame) => paint.goal(edit frame, goal, bed))
+    ui.spacer()
+  })
+}
+
+fn key_line(keys: [(Str, Str)]) {
+  var runs = List<Run>()
+  for (key, action) in keys {
+    runs.push(Run { text: key, style: accent })
+    runs.push(Run { text: " {action}  ", style: Style { dim: true } })
+  }
+
+  ui.styled_text(runs, wraps: false, align: :center)
 }

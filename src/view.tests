@@ -8,7 +8,9 @@ const left = "\x1b[D"
 
 type Player { app: App, session: ui.Session }
 
-fn Player.new() -> Player { Player { app: App(), session: ui.Session((80, 24)) } }
+fn Player.new(level: Int = 1) -> Player {
+  Player { app: App(level), session: ui.Session((80, 24)) }
+}
 
 // Returns the text on the screen after these keys are typed.
 fn Player.press(edit self, keys: Str) -> Text {
@@ -25,13 +27,48 @@ test "arrows and digits aim, and stop at the ends" {
 
 test "the forecast lists the grains as they'll drop" {
   var player = Player()
-  expect player.press("2" + up).contains("Will drop ◆◆◆↓ • •←  • →")
+  expect player.app.game.bed() == bed_of("|cScScS|")
+  expect player.press("2" + up).contains("Will drop •••↓  • ←  • →")
 }
 
-test "Space sends a pulse, and u takes it back" {
+test "Space sends a pulse, u takes it back, and x takes back all" {
   var player = Player()
-  _ = player.press("2{up} ")
-  expect player.app.played.end() == bed_of("Sja|sG|Sc")
-  _ = player.press("uu")
-  expect player.app.played == App().played
+  expect player.press("2{up} ").contains("Pulses 1")
+  expect player.app.game.bed() == bed_of("c|ScSS|c")
+  expect player.press("\r").contains("Pulses 2")
+  _ = player.press("u")
+  expect player.app.game.bed() == bed_of("c|ScSS|c")
+  _ = player.press("  xu")
+  expect player.app.game == App(1).game
+}
+
+test "a pulse that would lift nothing is explained until the next key" {
+  var player = Player()
+  expect player.press(" ").contains("isn't counted")
+  expect not player.press("2").contains("isn't counted")
+}
+
+test "solving a puzzle earns stars" {
+  var player = Player()
+  expect player.press("2{up}{up}{up} ").contains("★ ★ ★  Solved in 1 pulse!")
+}
+
+test "a puzzle is as it was left when the player comes back" {
+  var player = Player()
+  expect player.press("2 n4").contains("Puzzle 2: Shoreline")
+  screen = player.press("pp")
+  expect screen.contains("Puzzle 1: First Light") and screen.contains("Pulses 1")
+}
+
+test "there's no puzzle after the last" {
+  var player = Player(Int.max_value())
+  expect player.press("n").contains("Puzzle {Int.max_value()}")
+}
+
+test "a terminal of any size shows the game or asks for room" (columns: u8, rows: u8) {
+  var player = Player()
+  player.session.resize((Int(columns), Int(rows)))
+  screen = player.press("")
+  expect screen.contains("q quit") == (columns >= 80 and rows >= 24)
+  if 10 <= columns < 80 and rows >= 2 { expect screen.contains("Enlarge") }
 }

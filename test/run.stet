@@ -29,6 +29,10 @@ fn main() {
   terminal = Exec.stream(child, :input) else panic("it has no terminal")
   var screen = tui.Pane.new(80, 24, 0)
   wait_for(terminal, edit screen, "Sand in the Spring")
+
+  // The first puzzle takes one pulse, of strength 4 from vent 2.
+  terminal.add("2\x1b[A\x1b[A\x1b[A ".bytes)
+  wait_for(terminal, edit screen, "Solved in 1 pulse!")
   terminal.add("q".bytes)
 
   // Read to the end, since it can't end while the terminal's buffer is full.

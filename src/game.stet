@@ -1,0 +1,49 @@
+// One attempt at one puzzle.
+import ./bed { Bed }
+import ./pulse { Pulse }
+import ./puzzle { Puzzle }
+import ./trail { Trail }
+
+pub type Game { pub readonly puzzle: Puzzle, pub readonly played: Trail }
+  // The player starts from the bed that the hidden pulses solve.
+  claim @played.start() == @puzzle.hidden.start()
+
+pub fn Game.new(take puzzle: Puzzle) -> Game {
+  played = Trail(puzzle.hidden.start())
+  Game { puzzle, played }
+}
+
+pub fn Game.bed(self) -> read Bed { @played.end() }
+pub fn Game.is_solved(self) -> Bool { @puzzle.goal.is_met(@bed()) }
+
+pub type Refusal = solved | nothing_to_lift
+
+pub fn Game.fire(edit self, pulse: Pulse) {
+  require pulse.vent < @bed().width()
+
+  claim fails == ((old self).is_solved() or (old self).bed().columns[pulse.vent].is_empty())
+  claim if fails { self == old self } else { @played.pulses == old @played.pulses + [pulse] }
+
+  if @is_solved() { fail Refusal.solved }
+  if @bed().columns[pulse.vent].is_empty() { fail Refusal.nothing_to_lift }
+  @played.run(pulse)
+}
+
+pub fn Game.undo(edit self) { @played.undo() }
+pub fn Game.restart(edit self) { @played = Trail(@puzzle.hidden.start()) }
+
+pub const max_stars = 3
+
+// Three for par or better, two for up to two pulses more, and one for any other solution.
+pub fn Game.stars(self) -> Size {
+  over_par = @played.pulses.size - @puzzle.par()
+  if not @is_solved() {
+    0
+  } else if over_par <= 0 {
+    max_stars
+  } else if over_par <= 2 {
+    2
+  } else {
+    1
+  }
+}
