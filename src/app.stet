@@ -2,14 +2,21 @@
 import ./game { Game, Refusal }
 import ./levels { Level, puzzle_at }
 import ./pulse { Pulse, Strength }
+import ./replay { Replay }
 
 const first_aim = Pulse { vent: 0, strength: 1 }
 
 pub type Notice = refused(Refusal)
 
+pub type Mode =
+  | aiming
+  // The pulse that was just sent is on show. It's already part of the game.
+  | settling(Replay)
+
 pub type App {
   pub readonly level: Level,
   pub readonly game: Game,
+  pub readonly mode: Mode = :aiming,
   // The pulse that would be sent next.
   pub readonly aim: Pulse = first_aim,
   // The answer to the player's last key, if it needed one.
@@ -21,8 +28,26 @@ pub type App {
 
 pub fn App.new(level: Level) -> App { App { level, game: Game(puzzle_at(level)) } }
 
-// Clears away what the last key left on the screen.
-pub fn App.dismiss(edit self) { @notice = none }
+// Clears away what the last key left on the screen, so that the player never has to wait.
+pub fn App.dismiss(edit self) {
+  @notice = none
+  if @mode is :settling(_) { @mode = :aiming }
+}
+
+// How long each shot stays on the screen, or none if nothing is moving.
+pub fn App.pace(self) -> Duration? {
+  match @mode {
+    :aiming => none
+    :settling(_) => 30ms
+  }
+}
+
+pub fn App.tick(edit self) {
+  if edit @mode is :settling(replay) {
+    replay.step_forward()
+    if replay.is_finished() { @mode = :aiming }
+  }
+}
 
 // A vent or a strength that doesn't exist is ignored.
 pub fn App.aim_at(edit self, vent: Int, strength: Int) {
@@ -32,7 +57,12 @@ pub fn App.aim_at(edit self, vent: Int, strength: Int) {
 }
 
 pub fn App.fire(edit self) {
-  @game.fire(@aim) catch refusal { @notice = :refused(refusal) }
+  @game.fire(@aim) catch refusal {
+    @notice = :refused(refusal)
+    return
+  }
+
+  @mode = :settling(Replay.of_last(@game.played))
 }
 
 pub fn App.undo(edit self) { @game.undo() }

@@ -100,7 +100,7 @@ fn Camera.sort(edit self) {
 // The cloud fans out above the rim in rows of three, where nothing can be in its way.
 fn Camera.spill(edit self) {
   loop {
-    before = @scene.cloud
+    before = copy @scene.cloud
     for turn, edit mote in @scene.cloud {
       if mote.height < rim + turn / 3 {
         mote.height += 1

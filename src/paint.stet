@@ -1,6 +1,7 @@
 // Draws the spring and its grains, cell by cell.
 import extra/tui { Color, Frame, Run, Style }
 import ./bed { Bed, rim }
+import ./film { Shot }
 import ./grain { Grain }
 import ./pulse { Pulse }
 import ./puzzle { Goal }
@@ -47,7 +48,7 @@ fn style_of(grain: Grain) -> Style {
 pub fn swatch(grain: Grain) -> Run { Run { text: face_of(grain), style: style_of(grain) } }
 
 // The width of a spring, with a bank on each side.
-pub fn spring_cells(bed: Bed) -> Size { (bed.width() + 2) * column_cells }
+pub fn spring_cells(width: Size) -> Size { (width + 2) * column_cells }
 
 // The screen's row for a height above the floor.
 fn row_at(height: Int) -> Int { water_rows - height }
@@ -59,13 +60,43 @@ fn middle_of(column: Int) -> Int { (column + 1) * column_cells + column_cells / 
 fn water_at(height: Int) -> Color { :rgb(8, u8(30 + 3 * height), u8(52 + 4 * height)) }
 
 pub fn spring(edit frame: Frame, bed: Bed) {
-  basin(edit frame, bed)
-  for column, grains in bed.columns {
-    for height, grain in grains {
-      edges = Style { color: color_of(grain), background: water_at(height) }
-      frame.put(middle_of(column) - 2, row_at(height), "▐   ▌", edges)
-      frame.put(middle_of(column) - 1, row_at(height), face_of(grain), style_of(grain))
-    }
+  basin(edit frame, bed.width())
+  for column, grains in bed.columns { pile(edit frame, column, 0, grains) }
+}
+
+fn pile(edit frame: Frame, column: Size, base: Int, grains: [Grain]) {
+  for at, grain in grains {
+    height = base + at
+    edges = Style { color: color_of(grain), background: water_at(height) }
+    frame.put(middle_of(column) - 2, row_at(height), "▐   ▌", edges)
+    frame.put(middle_of(column) - 1, row_at(height), face_of(grain), style_of(grain))
+  }
+}
+
+// A grain in the water is drawn narrower, so that one at rest still shows behind it.
+pub fn spring_in_motion(edit frame: Frame, shot: Shot) {
+  basin(edit frame, shot.resting.size)
+  open_vent(edit frame, shot.vent)
+  if shot.phase is :rising | :sorting | :spilling { bubbles(edit frame, shot) }
+  for column, grains in shot.resting {
+    pile(edit frame, column, if column == shot.vent { shot.gap } else { 0 }, grains)
+  }
+
+  for mote in shot.cloud {
+    middle = middle_of(shot.vent) + [-column_cells, -3, 0, 3, column_cells][mote.across + 2]
+    frame.put(middle - 1, row_at(mote.height), face_of(mote.grain), style_of(mote.grain))
+  }
+}
+
+// The bubbles trail from the cloud's lowest grain, so they rise with it.
+fn bubbles(edit frame: Frame, shot: Shot) {
+  top = shot.cloud[0].height
+  for height in 0..top {
+    wake = ["°o°", " ° ", "o .", ". °"][(top - 1 - height) % 4]
+    frame.put(middle_of(shot.vent) - 1, row_at(height), wake, Style {
+      color: foam,
+      background: water_at(height),
+    })
   }
 }
 
@@ -97,8 +128,8 @@ fn open_vent(edit frame: Frame, vent: Size) {
   frame.put(middle_of(vent) - 1, floor_row + 1, "[{vent + 1}]", Style { color: :cyan, bold: true })
 }
 
-fn basin(edit frame: Frame, bed: Bed) {
-  cells = spring_cells(bed)
+fn basin(edit frame: Frame, width: Size) {
+  cells = spring_cells(width)
   stone = Style { color: :rgb(130, 114, 98), background: rock }
   frame.put(0, 0, "~".repeat(cells), Style { color: foam, background: water_at(water_rows) })
   for height in 0..water_rows {
@@ -112,7 +143,7 @@ fn basin(edit frame: Frame, bed: Bed) {
   }
 
   frame.put(0, floor_row, "░".repeat(cells), stone)
-  for vent in 0..bed.width() {
+  for vent in 0..width {
     frame.put(middle_of(vent) - 1, floor_row, " △ ", Style { color: foam, background: rock })
     frame.put(middle_of(vent), floor_row + 1, "{vent + 1}", Style { dim: true })
   }

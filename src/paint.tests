@@ -2,7 +2,7 @@ import ./sketch { bed_of }
 
 test "columns stand on their vents, between the banks" {
   bed = bed_of("Sa||G")
-  var frame = Frame.new((spring_cells(bed), spring_rows))
+  var frame = Frame.new((spring_cells(bed.width()), spring_rows))
   spring(edit frame, bed)
   expect frame.text().lines()[floor_row - 2..floor_row + 1]
     == ["░░░░░▐• •▌          ░░░░░", "░░░░░▐•••▌     ▐◆◆◆▌░░░░░", "░░░░░░ △ ░░ △ ░░ △ ░░░░░░"]
@@ -16,7 +16,7 @@ test "a face shows a grain's weight and kind without color" {
 
 test "the bank counts down the force, as far as the first grain that stays" {
   bed = bed_of("Saac")
-  var frame = Frame.new((spring_cells(bed), spring_rows))
+  var frame = Frame.new((spring_cells(bed.width()), spring_rows))
   spring(edit frame, bed)
   aim(edit frame, bed, Pulse { vent: 0, strength: 2 })
   expect frame.text().lines()[floor_row - 4..floor_row + 1] == [

@@ -8,6 +8,7 @@ import ./grain { heaviest_first }
 import ./paint
 import ./pulse { Pulse, max_strength }
 import ./puzzle { Goal }
+import ./replay { Replay }
 
 const accent = Style { color: :cyan, bold: true }
 const gold = Style { color: :yellow, bold: true }
@@ -20,7 +21,12 @@ pub fn show(edit app: App) {
     false
   })
 
-  centered(() => play_screen(app))
+  if app.pace() is some(pace) and ui.every("shot", pace) { app.tick() }
+  centered(() => match app.mode {
+    :aiming => play_screen(app)
+    :settling(replay) => settling_screen(app, replay)
+  })
+
   play_keys(edit app)
   if ui.is_pressed(:char('q')) { ui.quit() }
 }
@@ -40,7 +46,7 @@ fn centered(screen: fn()) {
 
 fn play_screen(app: App) {
   game = app.game
-  heading(app, "Pulses {game.played.pulses.size}   Par {game.puzzle.par()}")
+  heading(app, score(game))
   board(game.puzzle.goal, game.bed(), (edit frame) => {
     paint.spring(edit frame, game.bed())
     if not game.is_solved() { paint.aim(edit frame, game.bed(), app.aim) }
@@ -57,6 +63,19 @@ fn play_screen(app: App) {
     if app.notice is some(notice) { ui.label(notice_text(notice), style: gold, align: :center) }
   })
 
+  play_key_lines()
+}
+
+fn settling_screen(app: App, replay: Replay) {
+  heading(app, score(app.game))
+  moving_board(app.game.puzzle.goal, replay)
+  ui.column(height: :fixed(3), () => strength_line(replay.pulse()))
+  play_key_lines()
+}
+
+fn score(game: Game) -> Text { "Pulses {game.played.pulses.size}   Par {game.puzzle.par()}" }
+
+fn play_key_lines() {
   key_line([
     ("←→", "vent"),
     ("↑↓", "strength"),
@@ -142,10 +161,19 @@ fn heading(app: App, status: Str) {
 fn board(goal: Goal, bed: Bed, draw_spring: fn(edit Frame)) {
   ui.row(height: :fixed(paint.spring_rows), gap: 2, () => {
     ui.spacer()
-    ui.canvas(width: :fixed(paint.spring_cells(bed)), (edit frame) => draw_spring(edit frame))
+    ui.canvas(
+      width: :fixed(paint.spring_cells(bed.width())),
+      (edit frame) => draw_spring(edit frame),
+    )
     ui.canvas(width: :fixed(paint.goal_cells), (edit frame) => paint.goal(edit frame, goal, bed))
     ui.spacer()
   })
+}
+
+// The goal's ticks don't change until the pulse has settled.
+fn moving_board(goal: Goal, replay: Replay) {
+  bed = replay.trail.beds[replay.index + if replay.shot().phase is :settled { 1 } else { 0 }]
+  board(goal, bed, (edit frame) => paint.spring_in_motion(edit frame, replay.shot()))
 }
 
 fn key_line(keys: [(Str, Str)]) {

@@ -18,6 +18,16 @@ fn Player.press(edit self, keys: Str) -> Text {
   @session.render((edit provider) => with ui.View = edit provider { show(edit @app) }).text()
 }
 
+// Returns the text on the screen once nothing is moving.
+fn Player.watch(edit self) -> Text {
+  while @app.pace() is some(pace) {
+    @session.advance(pace)
+    _ = @press("")
+  }
+
+  @press("")
+}
+
 test "arrows and digits aim, and stop at the ends" {
   var player = Player()
   expect player.press(left + down).contains("Vent 1   Strength 1 ■□□□□   Force 3")
@@ -48,9 +58,10 @@ test "a pulse that would lift nothing is explained until the next key" {
   expect not player.press("2").contains("isn't counted")
 }
 
-test "solving a puzzle earns stars" {
+test "solving a puzzle earns stars, once the grains have settled" {
   var player = Player()
-  expect player.press("2{up}{up}{up} ").contains("★ ★ ★  Solved in 1 pulse!")
+  expect not player.press("2{up}{up}{up} ").contains("Solved")
+  expect player.watch().contains("★ ★ ★  Solved in 1 pulse!")
 }
 
 test "a puzzle is as it was left when the player comes back" {
@@ -71,4 +82,15 @@ test "a terminal of any size shows the game or asks for room" (columns: u8, rows
   screen = player.press("")
   expect screen.contains("q quit") == (columns >= 80 and rows >= 24)
   if 10 <= columns < 80 and rows >= 2 { expect screen.contains("Enlarge") }
+}
+
+test "keys do the same whether or not the player waits for the grains" {
+  var patient = Player(2), hasty = Player(2)
+  for key in "2 4 u 1 n p ".chars {
+    _ = hasty.press("{key}")
+    _ = patient.press("{key}")
+    _ = patient.watch()
+  }
+
+  expect hasty.watch() == patient.watch() and hasty.app.game == patient.app.game
 }

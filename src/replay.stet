@@ -1,0 +1,39 @@
+// A place in the films of a trail's pulses. It has its own copy of the trail, so it can't change
+// the game.
+import ./film { Shot, shots_of }
+import ./pulse { Pulse }
+import ./trail { Trail }
+
+// `index` says which pulse is on show, and `shots` is its film.
+pub type Replay {
+  pub readonly trail: Trail,
+  pub readonly index: Size,
+  shots: Frozen<List<Shot>>,
+  at: Size = 0,
+}
+
+pub fn Replay.new(take trail: Trail, index: Size) -> Replay {
+  require index < trail.pulses.size
+
+  shots = Frozen.of(shots_of(trail.beds[index], trail.pulses[index]))
+  Replay { trail, index, shots }
+}
+
+pub fn Replay.of_last(trail: Trail) -> Replay { Replay(trail, trail.pulses.size - 1) }
+
+pub fn Replay.pulse(self) -> Pulse { @trail.pulses[@index] }
+pub fn Replay.shot(self) -> read Shot { @shots[@at] }
+
+pub fn Replay.is_finished(self) -> Bool {
+  @index == @trail.pulses.size - 1 and @at == @shots.size - 1
+}
+
+// Goes to the start of that pulse, if there is one.
+pub fn Replay.go_to(edit self, index: Int) {
+  if 0 <= index < @trail.pulses.size { self = Replay(copy @trail, index) }
+}
+
+// Shows the next shot, which may be the next pulse's first.
+pub fn Replay.step_forward(edit self) {
+  if @at + 1 < @shots.size { @at += 1 } else { @go_to(@index + 1) }
+}

@@ -1,0 +1,21 @@
+import ./sketch { bed_of }
+
+fn two_pulses() -> Trail {
+  var trail = Trail(bed_of("j|caS|"))
+  trail.run(Pulse { vent: 1, strength: 2 })
+  trail.run(Pulse { vent: 0, strength: 1 })
+  trail
+}
+
+test "a replay passes through each bed of the trail, and stops at the last" {
+  trail = two_pulses()
+  var replay = Replay(trail, 0)
+  for bed in trail.beds[1..] {
+    expect not replay.is_finished()
+    while replay.shot().phase is not :settled { replay.step_forward() }
+    expect replay.shot().resting == bed.columns
+    replay.step_forward()
+  }
+
+  expect replay.is_finished()
+}
