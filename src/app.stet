@@ -2,16 +2,20 @@
 import ./game { Game, Refusal }
 import ./levels { Level, puzzle_at }
 import ./pulse { Pulse, Strength }
-import ./replay { Replay }
+import ./replay { Control, Replay }
 
 const first_aim = Pulse { vent: 0, strength: 1 }
 
-pub type Notice = refused(Refusal)
+pub type Notice = refused(Refusal) | nothing_to_replay
+
+// Whose pulses a replay shows.
+pub type Source = played | hidden
 
 pub type Mode =
   | aiming
   // The pulse that was just sent is on show. It's already part of the game.
   | settling(Replay)
+  | replaying(Replay, Source)
 
 pub type App {
   pub readonly level: Level,
@@ -39,14 +43,39 @@ pub fn App.pace(self) -> Duration? {
   match @mode {
     :aiming => none
     :settling(_) => 30ms
+    :replaying(replay, _) if replay.is_paused or replay.is_finished() => none
+    :replaying(replay, _) => if replay.shot().phase.is_one_shot() { 900ms } else { 300ms }
   }
 }
 
 pub fn App.tick(edit self) {
-  if edit @mode is :settling(replay) {
-    replay.step_forward()
-    if replay.is_finished() { @mode = :aiming }
+  claim @game == old @game
+
+  if edit @mode is :settling(replay) | :replaying(replay, _) { replay.step_forward() }
+  if @mode is :settling(replay) and replay.is_finished() { @mode = :aiming }
+}
+
+// The player's replay opens at their latest pulse, and that of the hidden pulses at the first.
+pub fn App.open_replay(edit self, source: Source) {
+  claim @game == old @game
+
+  match source {
+    :played if @game.played.pulses.is_empty() => @notice = :nothing_to_replay
+    :played => @mode = :replaying(Replay.of_last(@game.played), source)
+    :hidden => @mode = :replaying(Replay(@game.puzzle.hidden, 0), source)
   }
+}
+
+pub fn App.control_replay(edit self, control: Control) {
+  claim @game == old @game
+
+  if edit @mode is :replaying(replay, _) { replay.control(control) }
+}
+
+pub fn App.resume(edit self) {
+  claim @game == old @game
+
+  @mode = :aiming
 }
 
 // A vent or a strength that doesn't exist is ignored.

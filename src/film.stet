@@ -18,6 +18,11 @@ pub type Phase =
   | slides_back(Grain)
   | settled
 
+// These phases have a single shot, so a viewer needs longer to take it in.
+pub fn Phase.is_one_shot(self) -> Bool {
+  self is :waiting | :lifts(_, _) | :leaves(_, _) | :settled
+}
+
 pub data Shot {
   phase: Phase = :waiting,
   vent: Size,

@@ -8,6 +8,7 @@ import ./trail { Trail }
 pub type Replay {
   pub readonly trail: Trail,
   pub readonly index: Size,
+  pub readonly is_paused: Bool = false,
   shots: Frozen<List<Shot>>,
   at: Size = 0,
 }
@@ -29,11 +30,45 @@ pub fn Replay.is_finished(self) -> Bool {
 }
 
 // Goes to the start of that pulse, if there is one.
-pub fn Replay.go_to(edit self, index: Int) {
-  if 0 <= index < @trail.pulses.size { self = Replay(copy @trail, index) }
+fn Replay.go_to(edit self, index: Int) {
+  if 0 <= index < @trail.pulses.size {
+    self = Replay { ..Replay(copy @trail, index), is_paused: @is_paused }
+  }
 }
 
 // Shows the next shot, which may be the next pulse's first.
 pub fn Replay.step_forward(edit self) {
   if @at + 1 < @shots.size { @at += 1 } else { @go_to(@index + 1) }
+}
+
+fn Replay.step_back(edit self) {
+  if @at > 0 {
+    @at -= 1
+  } else if @index > 0 {
+    @go_to(@index - 1)
+    @at = @shots.size - 1
+  }
+}
+
+// `skip` plays from the start of the pulse that's this many ahead.
+pub type Control = play_or_pause | step_back | step_forward | skip(Int)
+
+pub fn Replay.control(edit self, control: Control) {
+  match control {
+    :play_or_pause => if @is_finished() { @play(@index) } else { @is_paused = not @is_paused }
+    :skip(pulses) => @play(@index + pulses)
+    :step_back => {
+      @is_paused = true
+      @step_back()
+    }
+    :step_forward => {
+      @is_paused = true
+      @step_forward()
+    }
+  }
+}
+
+fn Replay.play(edit self, index: Int) {
+  @go_to(index)
+  @is_paused = false
 }

@@ -1,8 +1,9 @@
 // What the screen shows, and what each key does.
 import extra/term_ui as ui
 import extra/tui { Frame, Run, Style }
-import ./app { App, Notice }
+import ./app { App, Notice, Source }
 import ./bed { Bed, drift }
+import ./film { Phase }
 import ./game { Game, max_stars }
 import ./grain { heaviest_first }
 import ./paint
@@ -21,13 +22,19 @@ pub fn show(edit app: App) {
     false
   })
 
-  if app.pace() is some(pace) and ui.every("shot", pace) { app.tick() }
+  // The timer is named after the pace, so that a slower shot gets its full time.
+  if app.pace() is some(pace) and ui.every("shot {pace}", pace) { app.tick() }
   centered(() => match app.mode {
     :aiming => play_screen(app)
     :settling(replay) => settling_screen(app, replay)
+    :replaying(replay, source) => replay_screen(app, replay, source)
   })
 
-  play_keys(edit app)
+  match app.mode {
+    :aiming | :settling(_) => play_keys(edit app)
+    :replaying(_, _) => replay_keys(edit app)
+  }
+
   if ui.is_pressed(:char('q')) { ui.quit() }
 }
 
@@ -83,7 +90,7 @@ fn play_key_lines() {
     ("u", "undo"),
     ("x", "start over"),
   ])
-  key_line([("n/p", "next/previous"), ("q", "quit")])
+  key_line([("r", "replay"), ("s", "solution"), ("n/p", "next/previous"), ("q", "quit")])
 }
 
 fn play_keys(edit app: App) {
@@ -101,6 +108,56 @@ fn play_keys(edit app: App) {
   if ui.is_pressed(:char('x')) { app.restart() }
   if ui.is_pressed(:char('n')) { app.change_puzzle(1) }
   if ui.is_pressed(:char('p')) { app.change_puzzle(-1) }
+  if ui.is_pressed(:char('r')) { app.open_replay(:played) }
+  if ui.is_pressed(:char('s')) { app.open_replay(:hidden) }
+}
+
+fn replay_screen(app: App, replay: Replay, source: Source) {
+  whose = match source {
+    :played => "Your"
+    :hidden => "Hidden"
+  }
+
+  heading(app, "{whose} pulse {replay.index + 1} of {replay.trail.pulses.size}")
+  moving_board(app.game.puzzle.goal, replay)
+  ui.column(height: :fixed(3), () => {
+    strength_line(replay.pulse())
+    ui.label(caption(replay.shot().phase), style: gold, align: :center)
+  })
+
+  key_line([
+    ("←→", "step"),
+    ("↑↓", "earlier/later pulse"),
+    ("Space", if app.pace() is none { "play " } else { "pause" }),
+  ])
+  key_line([("r", "again"), ("Esc", "back to the puzzle"), ("q", "quit")])
+}
+
+fn replay_keys(edit app: App) {
+  if ui.is_pressed(:left) { app.control_replay(:step_back) }
+  if ui.is_pressed(:right) { app.control_replay(:step_forward) }
+  if ui.is_pressed(:up) { app.control_replay(:skip(-1)) }
+  if ui.is_pressed(:down) { app.control_replay(:skip(1)) }
+  if ui.is_pressed(:char('r')) { app.control_replay(:skip(0)) }
+  if ui.is_pressed(:char(' ')) { app.control_replay(:play_or_pause) }
+  if ui.is_pressed(:escape) or ui.is_pressed(:enter) { app.resume() }
+}
+
+fn caption(phase: Phase) -> Text {
+  match phase {
+    :waiting => "The vent opens."
+    :lifts(grain, force) =>
+      "Force left: {force}. The {grain.name} weighs {grain.weight}, so it rises."
+    :leaves(grain, force) =>
+      "Force left: {force}. The {grain.name} weighs {grain.weight}, so it stays."
+    :rising => "The lifted grains rise, and any others sink to the floor."
+    :sorting => "Heavy grains sink past lighter ones."
+    :spilling => "The grains spill sideways."
+    :drops(grain, side) =>
+      "The {grain.name} drops {["to the left", "straight down", "to the right"][side + 1]}."
+    :slides_back(grain) => "The {grain.name} finds no room there, and slides back."
+    :settled => "The bed has settled."
+  }
 }
 
 fn strength_line(pulse: Pulse) {
@@ -144,6 +201,7 @@ fn notice_text(notice: Notice) -> Text {
   match notice {
     :refused(:solved) => "The spring is at rest. To play this one again, press u or x."
     :refused(:nothing_to_lift) => "That would lift nothing, so it isn't counted."
+    :nothing_to_replay => "There's no pulse to replay yet."
   }
 }
 

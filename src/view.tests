@@ -5,6 +5,7 @@ const up = "\x1b[A"
 const down = "\x1b[B"
 const right = "\x1b[C"
 const left = "\x1b[D"
+const escape = "\x1b"
 
 type Player { app: App, session: ui.Session }
 
@@ -14,7 +15,7 @@ fn Player.new(level: Int = 1) -> Player {
 
 // Returns the text on the screen after these keys are typed.
 fn Player.press(edit self, keys: Str) -> Text {
-  @session.send_keys(keys)
+  @session.send_keys(keys, uses_alt: false)
   @session.render((edit provider) => with ui.View = edit provider { show(edit @app) }).text()
 }
 
@@ -93,4 +94,28 @@ test "keys do the same whether or not the player waits for the grains" {
   }
 
   expect hasty.watch() == patient.watch() and hasty.app.game == patient.app.game
+}
+
+test "any pulse can be replayed, and the puzzle is as it was afterwards" {
+  var player = Player()
+  expect player.press("r").contains("no pulse to replay")
+  _ = player.press("2{up} 1 ")
+  before = player.watch()
+  expect player.press("r").contains("Your pulse 2 of 2")
+  expect player.press(up).contains("Your pulse 1 of 2")
+  expect player.press(right + right).contains("Force left: 5. The slate weighs 3, so it rises.")
+  expect player.app.pace() is none
+  _ = player.press(" ")
+  expect player.app.pace() == 900ms
+  ending = player.watch()
+  expect ending.contains("Your pulse 2 of 2") and ending.contains("The bed has settled.")
+  expect player.press(each(" ", "r")).contains("The vent opens.")
+  expect player.press("uxn{escape}") == before
+}
+
+test "watching the hidden pulses doesn't solve the puzzle" {
+  var player = Player(3)
+  expect player.press("s").contains("Hidden pulse 1 of 2")
+  expect player.watch().contains("on top ✓")
+  expect not player.press(escape).contains("on top ✓")
 }
