@@ -36,6 +36,19 @@ pub fn landing(columns: [List<Grain>], vent: Size, turn: Size) -> Size {
   if 0 <= aside < columns.size and columns[aside].size < rim { aside } else { vent }
 }
 
+// Lists the grains that a pulse would lift, as they'd drop, each with the column where it'd land.
+pub fn Bed.forecast(self, pulse: Pulse) -> List<(Grain, Size)> {
+  above = @columns[pulse.vent]
+  var columns = copy @columns, drops = List<(Grain, Size)>()
+  for turn, grain in heaviest_first(above[..pulse.lift(above)]) {
+    column = landing(columns, pulse.vent, turn)
+    columns[column].push(grain)
+    drops.push((grain, column))
+  }
+
+  drops
+}
+
 // Returns the bed once a pulse has settled.
 pub fn Bed.after(self, pulse: Pulse) -> Bed uses nothing {
   require pulse.vent < @width()

@@ -64,3 +64,20 @@ test "pulses settle as a plain model says" (bed: Bed, pulses: List<Pulse>) {
     expect current.columns == expected
   }
 }
+
+test "a forecast allows for banks and for columns that fill up" {
+  drops = bed_of("ccccsc|jjjjjjjjj").forecast(Pulse { vent: 0, strength: 2 })
+  expect drops.map(((_, column)) => column) == [0, 0, 1, 0, 0, 0]
+}
+
+test "a forecast comes true" (bed: Bed, drawn: Pulse) {
+  if bed.width() == 0 { return }
+  pulse = Pulse { ..drawn, vent: drawn.vent % bed.width() }
+  var columns = copy bed.columns
+  for (grain, column) in bed.forecast(pulse) {
+    _ = columns[pulse.vent].remove(0)
+    columns[column].push(grain)
+  }
+
+  expect columns == bed.after(pulse).columns
+}

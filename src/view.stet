@@ -2,10 +2,9 @@
 import extra/term_ui as ui
 import extra/tui { Frame, Run, Style }
 import ./app { App, Notice, Source }
-import ./bed { Bed, drift }
+import ./bed { Bed }
 import ./film { Phase }
 import ./game { Game, max_stars }
-import ./grain { heaviest_first }
 import ./paint
 import ./pulse { Pulse, max_strength }
 import ./puzzle { Goal }
@@ -174,17 +173,16 @@ fn strength_line(pulse: Pulse) {
   )
 }
 
-// Lists the grains that a pulse would lift, in the order that they'd drop.
 fn forecast_line(bed: Bed, pulse: Pulse) {
-  column = bed.columns[pulse.vent]
-  if column.is_empty() {
+  drops = bed.forecast(pulse)
+  if drops.is_empty() {
     return ui.label("There are no grains above this vent.", align: :center)
   }
 
   var runs: List<Run> = [Run { text: "Will drop " }]
-  for turn, grain in heaviest_first(column[..pulse.lift(column)]) {
+  for (grain, column) in drops {
     runs.push(paint.swatch(grain))
-    runs.push(Run { text: ["← ", "↓ ", "→ "][drift(turn) + 1] })
+    runs.push(Run { text: ["← ", "↓ ", "→ "][column - pulse.vent + 1] })
   }
 
   ui.styled_text(runs, wraps: false, align: :center)
