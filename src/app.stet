@@ -1,12 +1,12 @@
 // The state of the interface, and what the player can do to it. It knows nothing about the screen.
-import ./game { Game, Refusal }
+import ./game { Game, Hint, Refusal }
 import ./levels { Level, puzzle_at }
 import ./pulse { Pulse, Strength }
 import ./replay { Control, Replay }
 
 const first_aim = Pulse { vent: 0, strength: 1 }
 
-pub type Notice = refused(Refusal) | nothing_to_replay
+pub type Notice = refused(Refusal) | nothing_to_replay | hint(Hint)
 
 // Whose pulses a replay shows.
 pub type Source = played | hidden
@@ -96,6 +96,18 @@ pub fn App.fire(edit self) {
 
 pub fn App.undo(edit self) { @game.undo() }
 pub fn App.restart(edit self) { @game.restart() }
+
+// Aims the next hidden pulse, or says how far back the player left their trail.
+pub fn App.give_hint(edit self) {
+  if @game.is_solved() {
+    @notice = :refused(:solved)
+    return
+  }
+
+  hint = @game.hint()
+  if hint.undos == 0 { @aim_at(hint.pulse.vent, hint.pulse.strength) }
+  @notice = :hint(hint)
+}
 
 // Goes this many puzzles forward or back, if there's a puzzle there.
 pub fn App.change_puzzle(edit self, offset: Int) {

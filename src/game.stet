@@ -32,6 +32,21 @@ pub fn Game.fire(edit self, pulse: Pulse) {
 pub fn Game.undo(edit self) { @played.undo() }
 pub fn Game.restart(edit self) { @played = Trail(@puzzle.hidden.start()) }
 
+// What to do next: take back `undos` pulses, and then send this one.
+pub data Hint { undos: Size, pulse: Pulse }
+
+// Leads back to the latest of the player's beds that a hidden pulse was run on.
+pub fn Game.hint(self) -> Hint {
+  hidden = @puzzle.hidden
+  for at, bed in reverse @played.beds {
+    if hidden.beds[..hidden.pulses.size].find_last_where(known => known == bed) is some(step) {
+      return Hint { undos: @played.pulses.size - at, pulse: hidden.pulses[step] }
+    }
+  }
+
+  panic("both trails start from the same bed")
+}
+
 pub const max_stars = 3
 
 // Three for par or better, two for up to two pulses more, and one for any other solution.

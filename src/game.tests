@@ -1,3 +1,4 @@
+import ./levels { puzzle_at }
 import ./sketch { bed_of }
 
 const uncover = Pulse { vent: 0, strength: 1 }
@@ -30,4 +31,23 @@ test "a restart takes back every pulse" {
   game.fire(uncover)
   game.restart()
   expect game == small_game()
+}
+
+// These cover every pattern and every recipe.
+type EarlyLevel = Int where 1 <= it <= 15
+
+test "hints lead to the goal after any pulses" (level: EarlyLevel, pulses: List<Pulse>) {
+  var game = Game(puzzle_at(level))
+  for pulse in pulses {
+    game.fire(Pulse { ..pulse, vent: pulse.vent % game.bed().width() }) catch Refusal(_) {}
+  }
+
+  for _ in 0..game.puzzle.par() {
+    if game.is_solved() { break }
+    hint = game.hint()
+    for _ in 0..hint.undos { game.undo() }
+    game.fire(hint.pulse)
+  }
+
+  expect game.is_solved()
 }

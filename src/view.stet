@@ -89,7 +89,13 @@ fn play_key_lines() {
     ("u", "undo"),
     ("x", "start over"),
   ])
-  key_line([("r", "replay"), ("s", "solution"), ("n/p", "next/previous"), ("q", "quit")])
+  key_line([
+    ("r", "replay"),
+    ("h", "hint"),
+    ("s", "solution"),
+    ("n/p", "next/previous"),
+    ("q", "quit"),
+  ])
 }
 
 fn play_keys(edit app: App) {
@@ -108,6 +114,7 @@ fn play_keys(edit app: App) {
   if ui.is_pressed(:char('n')) { app.change_puzzle(1) }
   if ui.is_pressed(:char('p')) { app.change_puzzle(-1) }
   if ui.is_pressed(:char('r')) { app.open_replay(:played) }
+  if ui.is_pressed(:char('h')) { app.give_hint() }
   if ui.is_pressed(:char('s')) { app.open_replay(:hidden) }
 }
 
@@ -200,6 +207,8 @@ fn notice_text(notice: Notice) -> Text {
     :refused(:solved) => "The spring is at rest. To play this one again, press u or x."
     :refused(:nothing_to_lift) => "That would lift nothing, so it isn't counted."
     :nothing_to_replay => "There's no pulse to replay yet."
+    :hint(hint) if hint.undos == 0 => "That's the next hidden pulse. Press Space to send it."
+    :hint(hint) => "The hidden pulses went another way. Undo {hint.undos} to rejoin them."
   }
 }
 

@@ -119,3 +119,15 @@ test "watching the hidden pulses doesn't solve the puzzle" {
   expect player.watch().contains("on top ✓")
   expect not player.press(escape).contains("on top ✓")
 }
+
+test "a hint aims the next hidden pulse, or says how many to undo" {
+  var player = Player()
+  expect player.press("2{up}  h").contains("Undo 2 to rejoin")
+  expect player.press("uuh").contains("Vent 2   Strength 4")
+  expect player.press(" h").contains("The spring is at rest.")
+}
+
+test "pulses that bring the bed back to where it was needn't be undone" {
+  var player = Player()
+  expect player.press("2  h").contains("That's the next hidden pulse.")
+}
