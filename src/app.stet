@@ -6,7 +6,7 @@ import ./replay { Control, Replay }
 
 const first_aim = Pulse { vent: 0, strength: 1 }
 
-pub type Notice = refused(Refusal) | nothing_to_replay | hint(Hint)
+pub type Notice = welcome | refused(Refusal) | nothing_to_replay | hint(Hint)
 
 // Whose pulses a replay shows.
 pub type Source = played | hidden
@@ -16,6 +16,7 @@ pub type Mode =
   // The pulse that was just sent is on show. It's already part of the game.
   | settling(Replay)
   | replaying(Replay, Source)
+  | reading_rules
 
 pub type App {
   pub readonly level: Level,
@@ -24,7 +25,7 @@ pub type App {
   // The pulse that would be sent next.
   pub readonly aim: Pulse = first_aim,
   // The answer to the player's last key, if it needed one.
-  pub readonly notice: Notice? = none,
+  pub readonly notice: Notice? = :welcome,
   // The other puzzles that have been opened, as they were left.
   shelved: Map<Level, Frozen<Game>> = Map(),
 }
@@ -41,7 +42,7 @@ pub fn App.dismiss(edit self) {
 // How long each shot stays on the screen, or none if nothing is moving.
 pub fn App.pace(self) -> Duration? {
   match @mode {
-    :aiming => none
+    :aiming | :reading_rules => none
     :settling(_) => 30ms
     :replaying(replay, _) if replay.is_paused or replay.is_finished() => none
     :replaying(replay, _) => if replay.shot().phase.is_one_shot() { 900ms } else { 300ms }
@@ -71,6 +72,8 @@ pub fn App.control_replay(edit self, control: Control) {
 
   if edit @mode is :replaying(replay, _) { replay.control(control) }
 }
+
+pub fn App.open_rules(edit self) { @mode = :reading_rules }
 
 pub fn App.resume(edit self) {
   claim @game == old @game

@@ -5,6 +5,7 @@ import ./app { App, Notice, Source }
 import ./bed { Bed }
 import ./film { Phase }
 import ./game { Game, max_stars }
+import ./help
 import ./paint
 import ./pulse { Pulse, max_strength }
 import ./puzzle { Goal }
@@ -27,11 +28,13 @@ pub fn show(edit app: App) {
     :aiming => play_screen(app)
     :settling(replay) => settling_screen(app, replay)
     :replaying(replay, source) => replay_screen(app, replay, source)
+    :reading_rules => rules_screen(app)
   })
 
   match app.mode {
     :aiming | :settling(_) => play_keys(edit app)
     :replaying(_, _) => replay_keys(edit app)
+    :reading_rules => rules_keys(edit app)
   }
 
   if ui.is_pressed(:char('q')) { ui.quit() }
@@ -94,6 +97,7 @@ fn play_key_lines() {
     ("h", "hint"),
     ("s", "solution"),
     ("n/p", "next/previous"),
+    ("?", "rules"),
     ("q", "quit"),
   ])
 }
@@ -116,6 +120,7 @@ fn play_keys(edit app: App) {
   if ui.is_pressed(:char('r')) { app.open_replay(:played) }
   if ui.is_pressed(:char('h')) { app.give_hint() }
   if ui.is_pressed(:char('s')) { app.open_replay(:hidden) }
+  if ui.is_pressed(:char('?')) { app.open_rules() }
 }
 
 fn replay_screen(app: App, replay: Replay, source: Source) {
@@ -147,6 +152,16 @@ fn replay_keys(edit app: App) {
   if ui.is_pressed(:char('r')) { app.control_replay(:skip(0)) }
   if ui.is_pressed(:char(' ')) { app.control_replay(:play_or_pause) }
   if ui.is_pressed(:escape) or ui.is_pressed(:enter) { app.resume() }
+}
+
+fn rules_screen(app: App) {
+  heading(app, "Rules")
+  help.page()
+  key_line([("Esc", "back to the puzzle"), ("q", "quit")])
+}
+
+fn rules_keys(edit app: App) {
+  if ui.is_pressed(:escape) or ui.is_pressed(:enter) or ui.is_pressed(:char('?')) { app.resume() }
 }
 
 fn caption(phase: Phase) -> Text {
@@ -204,6 +219,7 @@ fn solved_lines(game: Game) {
 
 fn notice_text(notice: Notice) -> Text {
   match notice {
+    :welcome => "Choose a vent and a strength, and send a pulse. Press ? for the rules."
     :refused(:solved) => "The spring is at rest. To play this one again, press u or x."
     :refused(:nothing_to_lift) => "That would lift nothing, so it isn't counted."
     :nothing_to_replay => "There's no pulse to replay yet."

@@ -131,3 +131,41 @@ test "pulses that bring the bed back to where it was needn't be undone" {
   var player = Player()
   expect player.press("2  h").contains("That's the next hidden pulse.")
 }
+
+test "the rules fit on the screen" {
+  var player = Player()
+  expect player.press("").contains("Press ? for the rules.")
+  rules = player.press("?")
+  expect rules.contains("◆◆◆ garnet") and rules.contains("Undo is free.")
+  expect rules.contains("Esc back to the puzzle")
+  expect player.press(each(escape, "\r", "?")).contains("Make this picture")
+}
+
+const all_keys: List<Text> = [
+  up,
+  down,
+  left,
+  right,
+  escape,
+  " ",
+  "\r",
+  "2",
+  "7",
+  "u",
+  "x",
+  "r",
+  "h",
+  "s",
+  "n",
+  "p",
+  "?",
+]
+
+test "any keys at any time leave a whole screen" (steps: [(u8, Bool); 30]) {
+  var player = Player(10)
+  for (choice, waits) in steps {
+    if waits { player.session.advance(1s) }
+    screen = player.press(all_keys[choice % all_keys.size])
+    expect screen.contains("q quit") and not screen.contains("…")
+  }
+}
