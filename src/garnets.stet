@@ -33,7 +33,12 @@ fn draft(recipe: Recipe, edit rng: Rng) -> (Puzzle, Size)? {
   if not ways_up(bed, recipe.pulses - 1).is_empty() { return none }
 
   ways = ways_up(bed, recipe.pulses)
-  title = if recipe.garnets == 1 { "A Garnet" } else { "{recipe.garnets} Garnets" }
+  title = match recipe.garnets {
+    1 => "Lone Garnet"
+    2 => "Twin Garnets"
+    else => "Garnet Seam"
+  }
+
   (try Puzzle.from_pulses(title, :garnets, bed, try ways.first()), ways.size)
 }
 
