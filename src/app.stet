@@ -4,8 +4,6 @@ import ./levels { Level, puzzle_at }
 import ./pulse { Pulse, Strength }
 import ./replay { Control, Replay }
 
-const first_aim = Pulse { vent: 0, strength: 1 }
-
 pub type Notice = welcome | refused(Refusal) | nothing_to_replay | hint(Hint)
 
 // Whose pulses a replay shows.
@@ -23,7 +21,7 @@ pub type App {
   pub readonly game: Game,
   pub readonly mode: Mode = :aiming,
   // The pulse that would be sent next.
-  pub readonly aim: Pulse = first_aim,
+  pub readonly aim: Pulse,
   // The answer to the player's last key, if it needed one.
   pub readonly notice: Notice? = :welcome,
   // The other puzzles that have been opened, as they were left.
@@ -31,7 +29,12 @@ pub type App {
 }
   claim @aim.vent < @game.played.start().width()
 
-pub fn App.new(level: Level) -> App { App { level, game: Game(puzzle_at(level)) } }
+pub fn App.new(level: Level) -> App {
+  game = Game(puzzle_at(level))
+  App { level, aim: first_aim(game), game }
+}
+
+fn first_aim(game: Game) -> Pulse { Pulse { vent: game.bed().width() / 2, strength: 1 } }
 
 // Clears away what the last key left on the screen, so that the player never has to wait.
 pub fn App.dismiss(edit self) {
@@ -119,5 +122,5 @@ pub fn App.change_puzzle(edit self, offset: Int) {
   @shelved[@level] = Frozen.of(@game)
   @game = if @shelved.swap_remove(level) is some(left) { left } else { Game(puzzle_at(level)) }
   @level = level
-  @aim = first_aim
+  @aim = first_aim(@game)
 }

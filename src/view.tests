@@ -31,7 +31,8 @@ fn Player.watch(edit self) -> Text {
 
 test "arrows and digits aim, and stop at the ends" {
   var player = Player()
-  expect player.press(left + down).contains("Vent 1   Strength 1 ■□□□□   Force 3")
+  expect player.press("").contains("Vent 2   Strength 1")
+  expect player.press(left + left + down).contains("Vent 1   Strength 1 ■□□□□   Force 3")
   expect player.press((right + up).repeat(9)).contains("Vent 3   Strength 5 ■■■■■   Force 15")
   expect player.press("29").contains("Vent 2 ")
 }
@@ -55,7 +56,7 @@ test "Space sends a pulse, u takes it back, and x takes back all" {
 
 test "a pulse that would lift nothing is explained until the next key" {
   var player = Player()
-  expect player.press(" ").contains("isn't counted")
+  expect player.press("1 ").contains("isn't counted")
   expect not player.press("2").contains("isn't counted")
 }
 
