@@ -15,7 +15,8 @@ fn wait_for(terminal: net.Conn, edit screen: tui.Pane, text: Str) {
   }
 }
 
-fn main() {
+// Opens a puzzle, types the keys, waits for `ending` to appear, and quits.
+fn play(puzzle: Int, keys: Str, ending: Str) {
   program = settings.program("PROGRAM") else panic("PROGRAM isn't set")
   options = exec.Start {
     input: :terminal,
@@ -25,17 +26,24 @@ fn main() {
     input_permit: exec.any_input(),
   }
 
-  :started(child) = exec.start(program, options) else panic("it didn't start")
+  :started(child) = exec.start("{program} {puzzle}", options) else panic("it didn't start")
   terminal = Exec.stream(child, :input) else panic("it has no terminal")
   var screen = tui.Pane.new(80, 24, 0)
   wait_for(terminal, edit screen, "Sand in the Spring")
-
-  // The first puzzle takes one pulse, of strength 4 from vent 2.
-  terminal.add("2\x1b[A\x1b[A\x1b[A ".bytes)
-  wait_for(terminal, edit screen, "Solved in 1 pulse!")
+  terminal.add(keys.bytes)
+  wait_for(terminal, edit screen, ending)
   terminal.add("q".bytes)
 
   // Read to the end, since it can't end while the terminal's buffer is full.
   while tasks.limit_waits(10s, () => terminal.next()) is not none {}
   if not exec.wait_for_end(child) is :exited(0) { panic("it didn't end cleanly") }
+}
+
+fn main() {
+  // The first puzzle takes one pulse, of strength 4 from vent 2.
+  play(1, "2\x1b[A\x1b[A\x1b[A ", "Solved in 1 pulse!")
+
+  // The last puzzle of each kind, by its hints.
+  play(Int.max_value(), "h ".repeat(8), "Solved in 8 pulses!")
+  play(Int.max_value() - 1, "h ".repeat(5), "Solved in 5 pulses!")
 }
