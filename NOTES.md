@@ -13,3 +13,16 @@
 5. Every puzzle can be solved by its hidden pulses, and none starts out solved.
 6. A replay shows what really happened, and changes nothing.
 7. Undo gives me back exactly the bed that I had.
+
+## Other rules
+- Among lifted grains of one weight, the lowest drops first.
+- A column holds ten grains. A grain that spills against a full column or a bank slides back to the vent's column, and has still used its turn.
+- A picture is matched by color, and not just by weight.
+- Every third puzzle has garnets, from one to three of them. All have to be on top of their columns at once.
+- Puzzles grow to seven columns, and to a par of eight for pictures and five for garnets. None is locked.
+- There's no limit on pulses. Par or better earns three stars, up to two over earns two, and any other solution one. Par isn't always the fewest possible.
+- Undo, hints and watching the hidden pulses cost nothing.
+- A pulse under an empty column, or on a solved puzzle, is refused and isn't counted.
+- A hint only knows the hidden pulses, so it may say to undo pulses that lead to another solution.
+- A key pressed while a pulse is settling skips to the end, and then does what it usually does.
+- A puzzle stays as it was left until the program ends.
