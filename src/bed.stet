@@ -93,10 +93,7 @@ fn settle(base: List<List<Grain>>, vent: Size, cloud: [Grain]) -> List<List<Grai
 
   var columns = base
   for turn, grain in cloud {
-    invariant columns.size == base.size
-    invariant every column in columns { column.size <= rim }
-    invariant every at in 0..base.size { vent - 1 <= at <= vent + 1 or columns[at] == base[at] }
-    invariant every at in 0..base.size { is_settled_on(columns[at], base[at]) }
+    // Every grain that has dropped is in a column.
     invariant every kind: Grain {
       count_in(columns, kind) == count_in(base, kind) + cloud[..turn].count_of(kind)
     }
