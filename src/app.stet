@@ -38,6 +38,8 @@ fn first_aim(game: Game) -> Pulse { Pulse { vent: game.bed().width() / 2, streng
 
 // Clears away what the last key left on the screen, so that the player never has to wait.
 pub fn App.dismiss(edit self) {
+  claim @game == old @game
+
   @notice = none
   if @mode is :settling(_) { @mode = :aiming }
 }
