@@ -26,15 +26,16 @@ pub table Pattern | title: Str    | bands: [Grain] {
 // The best mixed of this many puzzles is kept.
 const drafts = 12
 
-// `pulses` has to be few enough for the picture, or this would search forever.
-pub fn make(pattern: Pattern, width: Size, pulses: Size, edit rng: Rng) -> Puzzle {
+// Returns none if every try comes to a dead end, as it does with too many pulses for the picture.
+pub fn make(pattern: Pattern, width: Size, pulses: Size, tries: Size, edit rng: Rng) -> Puzzle? {
   picture = Bed(List.filled(width, copy pattern.bands))
   var made = List<Puzzle>()
-  while made.size < drafts {
+  for _ in 0..tries {
     if draft(pattern.title, picture, pulses, edit rng) is some(puzzle) { made.push(puzzle) }
+    if made.size == drafts { break }
   }
 
-  made.max_by(puzzle => disorder(puzzle.hidden.start(), pattern)) else panic("there are drafts")
+  made.max_by(puzzle => disorder(puzzle.hidden.start(), pattern))
 }
 
 // Returns none if it comes to a bed that no pulse could have left.
@@ -44,7 +45,7 @@ fn draft(title: Str, picture: Bed, count: Size, edit rng: Rng) -> Puzzle? {
     steps = steps_back(bed, edit rng)
 
     // A pulse that lifts more mixes more, and is better to watch.
-    chosen = try rng.weighted(steps.map(step => F64(step.lifted.pow(4))))
+    chosen = try rng.weighted(steps.map(step => F64(step.lifted).powi(4)))
     pulses.insert(0, steps[chosen].pulse)
     bed = steps[chosen].before
   }

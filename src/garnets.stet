@@ -3,27 +3,28 @@
 // The garnets are buried side by side, so that what one pulse spills tends to cover another's work.
 // The hidden pulses are then found by trying those beneath the garnets.
 import random { Rng }
-import ./bed { Bed }
+import ./bed { Bed, rim }
 import ./grain { Grain }
 import ./pulse { Pulse, max_strength }
 import ./puzzle { Puzzle, buries_garnet }
 
 pub data Recipe { width: Size, depth: Size, garnets: Size, pulses: Size }
-  where 0 < garnets <= width and depth >= 2
+  where 0 < garnets <= width and 2 <= depth <= rim
 
 const sands = Grain.all.filter(grain => grain != :garnet)
 
 // Of this many puzzles, the one with the fewest solutions is kept.
 const drafts = 4
 
-// The recipe has to be one that some bed meets, or this would search forever.
-pub fn make(recipe: Recipe, edit rng: Rng) -> Puzzle {
+// Returns none if none of the beds that it tries meets the recipe.
+pub fn make(recipe: Recipe, tries: Size, edit rng: Rng) -> Puzzle? {
   var made = List<(Puzzle, Size)>()
-  while made.size < drafts {
+  for _ in 0..tries {
     if draft(recipe, edit rng) is some(found) { made.push(found) }
+    if made.size == drafts { break }
   }
 
-  (puzzle, _) = made.min_by(((_, solutions)) => solutions) else panic("there are drafts")
+  (puzzle, _) = try made.min_by(((_, solutions)) => solutions)
   puzzle
 }
 
@@ -50,6 +51,8 @@ fn bury(recipe: Recipe, edit rng: Rng) -> Bed {
 
   first = rng.between(0, recipe.width - recipe.garnets)
   for column in first..first + recipe.garnets {
+    invariant every grains in columns { grains.size == recipe.depth }
+
     columns[column][rng.below(recipe.depth - 1)] = :garnet
   }
 
@@ -58,6 +61,8 @@ fn bury(recipe: Recipe, edit rng: Rng) -> Bed {
 
 // Lists the ways to uncover every garnet within `limit` pulses, each of them under a buried garnet.
 fn ways_up(bed: Bed, limit: Int) -> List<List<Pulse>> {
+  decreases max(limit, 0)
+
   // A pulse lifts only one column, so each of these needs at least one.
   buried = bed.columns.count(column => buries_garnet(column))
   if buried == 0 { return [[]] }

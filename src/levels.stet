@@ -20,20 +20,43 @@ const garnet_recipes = [
   Recipe { width: 7, depth: 6, garnets: 3, pulses: 5 },
 ]
 
-// Every third puzzle has garnets.
-pub fn puzzle_at(level: Level) -> Puzzle {
+// From puzzle 10 on, at least two tries in five succeed, so this many leaves next to no chance that
+// any number runs out. Using them all would take about a quarter of a second.
+const max_tries = 200
+
+// A number that did run out of tries would get one of these, which are made when the program is
+// built.
+const spare_bands: Puzzle = make(2, max_tries) else panic("puzzle 2 can be made")
+const spare_garnets: Puzzle = make(3, max_tries) else panic("puzzle 3 can be made")
+
+pub fn puzzle_at(level: Level) -> Puzzle uses nothing {
+  // Every number gives a puzzle. The search for garnets recurses once for each hidden pulse.
+  claim terminates
+  claim never panics except ["deep recursion"]
+
+  make_or_spare(level, max_tries)
+}
+
+fn make_or_spare(level: Level, tries: Size) -> Puzzle {
+  make(level, tries) else if has_garnets(level) { spare_garnets } else { spare_bands }
+}
+
+fn has_garnets(level: Level) -> Bool { level % 3 == 0 }
+
+fn make(level: Level, tries: Size) -> Puzzle? {
   var rng = random.new(level)
-  if level % 3 == 0 {
-    garnets.make(garnet_recipes[min(level / 3, garnet_recipes.size) - 1], edit rng)
+  if has_garnets(level) {
+    garnets.make(garnet_recipes[min(level / 3, garnet_recipes.size) - 1], tries, edit rng)
   } else {
-    band_puzzle(level - level / 3 - 1, edit rng)
+    band_puzzle(level - level / 3 - 1, tries, edit rng)
   }
 }
 
 // `stage` is how many puzzles of bands come before this one.
-fn band_puzzle(stage: Int, edit rng: random.Rng) -> Puzzle {
+fn band_puzzle(stage: Int, tries: Size, edit rng: random.Rng) -> Puzzle? {
   // The first pattern is too small for more than a pulse or two, so it isn't used again.
   pattern = Pattern.all[if stage == 0 { 0 } else { 1 + (stage - 1) % (Pattern.all.size - 1) }]
   growth = stage.ceil_div(2)
-  bands.make(pattern, min(3 + growth, max_width), min(1 + growth, max_band_pulses), edit rng)
+  width = min(3 + growth, max_width)
+  bands.make(pattern, width, min(1 + growth, max_band_pulses), tries, edit rng)
 }

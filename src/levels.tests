@@ -20,6 +20,15 @@ test "the first hundred puzzles, and the very last, can be solved" {
   expect is_solved_by_hidden_pulses(puzzle_at(Int.max_value()))
 }
 
+test "a number needs far fewer tries than it's allowed" (level: Level) {
+  expect make(level, max_tries / 4) == puzzle_at(level)
+}
+
+test "a number that runs out of tries gets an early puzzle of its kind" {
+  expect make_or_spare(100, 0) == puzzle_at(2)
+  expect make_or_spare(99, 0) == puzzle_at(3)
+}
+
 test "the puzzles start easy and get harder" {
   expect List.filled_by(12, at => puzzle_at(at + 1).par()) == [1, 2, 2, 2, 3, 3, 3, 4, 4, 4, 5, 4]
 }

@@ -38,7 +38,10 @@ pub fn Puzzle.from_pulses(
   pulses: [Pulse],
 ) -> Puzzle? {
   var hidden = Trail(start)
-  for pulse in pulses { hidden.run(pulse) }
+  for pulse in pulses {
+    if pulse.vent >= hidden.end().width() { return none }
+    hidden.run(pulse)
+  }
 
   first_solved = try hidden.beds.find_where(bed => goal.is_met(bed))
   if pulses.is_empty() or first_solved != hidden.pulses.size { return none }

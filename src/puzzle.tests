@@ -25,3 +25,7 @@ test "pulses make a puzzle only if the last of them solves it" {
   expect with_weak_pulses("SGS", each(0, 1, 3, 5)) is none
   expect with_weak_pulses("SSG", each(0, 3)) is none
 }
+
+test "a pulse from a vent that isn't there makes no puzzle" {
+  expect Puzzle.from_pulses("", :garnets, bed_of("Gc"), [Pulse { vent: 1, strength: 1 }]) is none
+}
