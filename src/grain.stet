@@ -15,12 +15,48 @@ pub table Grain | weight: Weight {
 pub fn heaviest_first(grains: [Grain]) -> List<Grain> {
   claim is_permutation(result, grains)
   claim is_heaviest_first(result)
+  claim result == drop_order(grains)
 
-  grains.sorted_by(grain => -grain.weight)
+  proof drop_order_sorts(grains)
+  var sorted = List<Grain>()
+  add_of_weight(edit sorted, grains, 3)
+  add_of_weight(edit sorted, grains, 2)
+  add_of_weight(edit sorted, grains, 1)
+  sorted
+}
+
+fn add_of_weight(edit sorted: List<Grain>, grains: [Grain], weight: Weight) {
+  proved require sorted.size + of_weight(grains, weight).size <= grains.size
+
+  claim sorted == old sorted + of_weight(grains, weight)
+
+  for at, grain in grains {
+    // The list never outgrows `grains`, so other proofs needn't assume that a pulse returns.
+    invariant sorted == old sorted + of_weight(grains[..at], weight)
+
+    // What's still to be added fits too.
+    invariant sorted.size + of_weight(grains[at..], weight).size <= grains.size
+
+    if grain.weight == weight { sorted.push(grain) }
+  }
 }
 
 pub spec fn is_heaviest_first(grains: [Grain]) -> Bool {
   every later in 0..grains.size {
     every earlier in 0..later { grains[earlier].weight >= grains[later].weight }
   }
+}
+
+// The heavy grains, then the middling ones, and then the light ones, each in the order given.
+pub spec fn drop_order(grains: [Grain]) -> [Grain] {
+  of_weight(grains, 3) + of_weight(grains, 2) + of_weight(grains, 1)
+}
+
+pub spec fn of_weight(grains: [Grain], weight: Int) -> [Grain] {
+  grains.filter(grain => grain.weight == weight)
+}
+
+proof fn drop_order_sorts(grains: [Grain]) {
+  claim is_permutation(drop_order(grains), grains)
+  claim is_heaviest_first(drop_order(grains))
 }

@@ -9,7 +9,11 @@ const force_per_strength = 3
 pub type Strength = Int where 1 <= it <= max_strength
 pub data Pulse { vent: Size, strength: Strength }
 
-pub fn Pulse.force(self) -> Size { @strength * force_per_strength }
+pub fn Pulse.force(self) -> Size {
+  claim result == 3 * @strength
+
+  @strength * force_per_strength
+}
 
 // Returns the least strength that lifts all of these grains, or none if they're too heavy.
 pub fn strength_to_lift(grains: [Grain]) -> Strength? {
