@@ -94,6 +94,13 @@ pub fn App.aim_at(edit self, vent: Int, strength: Int) {
 }
 
 pub fn App.fire(edit self) {
+  claim if (old @game).is_solved() or (old @game).bed().columns[old @aim.vent].is_empty() {
+    @game == old @game
+  } else {
+    @game.played.pulses == old @game.played.pulses + [old @aim]
+      and @game.bed() == (old @game).bed().after(old @aim)
+  }
+
   @game.fire(@aim) catch refusal {
     @notice = :refused(refusal)
     return
@@ -102,8 +109,31 @@ pub fn App.fire(edit self) {
   @mode = :settling(Replay.of_last(@game.played))
 }
 
-pub fn App.undo(edit self) { @game.undo() }
-pub fn App.restart(edit self) { @game.restart() }
+pub fn App.undo(edit self) {
+  claim @game.puzzle == old @game.puzzle
+  claim @game.played.is_rewound(old @game.played, max((old @game).played.pulses.size - 1, 0))
+
+  @game.undo()
+}
+
+pub fn App.restart(edit self) {
+  claim @game.puzzle == old @game.puzzle
+  claim @game.played.is_rewound(old @game.played, 0)
+
+  @game.restart()
+}
+
+// Undo gives the player back exactly the game that they had before a pulse.
+pub fn undo_restores(app: App) -> Bool {
+  claim result
+
+  var tried = app
+  tried.fire()
+  if tried.game == app.game { return true }  // The pulse was refused.
+  tried.dismiss()
+  tried.undo()
+  tried.game == app.game
+}
 
 // Aims the next hidden pulse, or says how far back the player left their trail.
 pub fn App.give_hint(edit self) {

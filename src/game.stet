@@ -7,14 +7,26 @@ import ./trail { Trail }
 pub type Game { pub readonly puzzle: Puzzle, pub readonly played: Trail }
   // The player starts from the bed that the hidden pulses solve.
   claim @played.start() == @puzzle.hidden.start()
+  claim every method { @puzzle == old @puzzle }
 
 pub fn Game.new(take puzzle: Puzzle) -> Game {
+  claim result.puzzle == old puzzle and result.played.pulses.is_empty()
+
   played = Trail(puzzle.hidden.start())
   Game { puzzle, played }
 }
 
-pub fn Game.bed(self) -> read Bed { @played.end() }
-pub fn Game.is_solved(self) -> Bool { @puzzle.goal.is_met(@bed()) }
+pub fn Game.bed(self) -> read Bed {
+  claim @played.beds.last() == result
+
+  @played.end()
+}
+
+pub fn Game.is_solved(self) -> Bool {
+  claim result == @puzzle.goal.is_met(@played.beds[@played.pulses.size])
+
+  @puzzle.goal.is_met(@bed())
+}
 
 pub type Refusal = solved | nothing_to_lift
 
@@ -23,14 +35,24 @@ pub fn Game.fire(edit self, pulse: Pulse) {
 
   claim fails == ((old self).is_solved() or (old self).bed().columns[pulse.vent].is_empty())
   claim if fails { self == old self } else { @played.pulses == old @played.pulses + [pulse] }
+  claim (old @played).is_rewound(@played, (old @played).pulses.size)
 
   if @is_solved() { fail Refusal.solved }
   if @bed().columns[pulse.vent].is_empty() { fail Refusal.nothing_to_lift }
   @played.run(pulse)
 }
 
-pub fn Game.undo(edit self) { @played.undo() }
-pub fn Game.restart(edit self) { @played = Trail(@puzzle.hidden.start()) }
+pub fn Game.undo(edit self) {
+  claim @played.is_rewound(old @played, max((old @played).pulses.size - 1, 0))
+
+  @played.undo()
+}
+
+pub fn Game.restart(edit self) {
+  claim @played.is_rewound(old @played, 0)
+
+  @played = Trail(@puzzle.hidden.start())
+}
 
 // What to do next: take back `undos` pulses, and then send this one.
 pub data Hint { undos: Size, pulse: Pulse }

@@ -18,8 +18,24 @@ pub type Trail { pub readonly beds: List<Bed>, pub readonly pulses: List<Pulse> 
 
 pub fn Trail.new(take start: Bed) -> Trail { Trail { beds: [start], pulses: [] } }
 
-pub fn Trail.start(self) -> read Bed { @beds[0] }
-pub fn Trail.end(self) -> read Bed { @beds[@pulses.size] }
+pub fn Trail.start(self) -> read Bed {
+  claim @beds.first() == result
+
+  @beds[0]
+}
+
+pub fn Trail.end(self) -> read Bed {
+  claim @beds.last() == result
+
+  @beds[@pulses.size]
+}
+
+// True if this is what `longer` was when it had only its first `count` pulses.
+pub spec fn Trail.is_rewound(self, longer: Trail, count: Int) -> Bool {
+  0 <= count <= longer.pulses.size
+    and @pulses == longer.pulses[..count]
+    and @beds == longer.beds[..count + 1]
+}
 
 pub fn Trail.run(edit self, pulse: Pulse) {
   require pulse.vent < @end().width()
@@ -33,6 +49,8 @@ pub fn Trail.run(edit self, pulse: Pulse) {
 
 // Takes back the last pulse, if there is one.
 pub fn Trail.undo(edit self) {
+  claim @is_rewound(old self, max((old @pulses).size - 1, 0))
+
   if @pulses.pop() is not none { _ = @beds.pop() }
 }
 
