@@ -29,7 +29,23 @@ pub type App {
 }
   claim @aim.vent < @game.played.start().width()
 
+  // Every game is of the puzzle that its number gives.
+  claim @game.puzzle == puzzle_at(@level)
+  claim every level, left in @shelved { left.puzzle == puzzle_at(level) }
+
+  // Whatever the player does, the puzzles that they aren't playing stay as they were left.
+  claim every method except [change_puzzle] {
+    @level == old @level and identical(@shelved, old @shelved)
+  }
+
+// The game of the puzzle with this number, if that has been opened.
+pub spec fn App.game_at(self, level: Level) -> Game? {
+  if level == @level { @game } else { @shelved.get(level)?.value }
+}
+
 pub fn App.new(level: Level) -> App {
+  claim result.level == level and result.game.played.pulses.is_empty()
+
   game = Game(puzzle_at(level))
   App { level, aim: first_aim(game), game }
 }
@@ -149,6 +165,16 @@ pub fn App.give_hint(edit self) {
 
 // Goes this many puzzles forward or back, if there's a puzzle there.
 pub fn App.change_puzzle(edit self, offset: Int) {
+  claim @level
+    == if 1 <= old @level + offset <= Int.max_value() { old @level + offset } else { old @level }
+
+  // Every puzzle that has been opened is as it was left, and a new one starts with no pulses.
+  claim every level: Level {
+    if (old self).game_at(level) is some(left) { @game_at(level) == left }
+  }
+
+  claim if (old self).game_at(@level) is none { @game.played.pulses.is_empty() }
+
   number = @level.checked_add(offset) else return
   level = Level.of(number) else return
   @shelved[@level] = Frozen.of(@game)
