@@ -59,6 +59,13 @@ pub data Hint { undos: Size, pulse: Pulse }
 
 // Leads back to the latest of the player's beds that a hidden pulse was run on.
 pub fn Game.hint(self) -> Hint {
+  claim never panics
+  claim result.undos <= @played.pulses.size
+  claim any step in 0..@puzzle.hidden.pulses.size {
+    @puzzle.hidden.beds[step] == @played.beds[@played.pulses.size - result.undos]
+      and @puzzle.hidden.pulses[step] == result.pulse
+  }
+
   hidden = @puzzle.hidden
   for at, bed in reverse @played.beds {
     if hidden.beds[..hidden.pulses.size].find_last_where(known => known == bed) is some(step) {
@@ -83,4 +90,19 @@ pub fn Game.stars(self) -> Size {
   } else {
     1
   }
+}
+
+// A player who sends the hidden pulses is never refused, and solves the puzzle with three stars.
+pub fn hidden_pulses_win(puzzle: Puzzle) -> Bool {
+  claim succeeds and result
+
+  var game = Game(puzzle)
+  for at, pulse in puzzle.hidden.pulses {
+    invariant game.puzzle == puzzle and game.played.pulses.size == at
+    invariant game.played.beds[at] == puzzle.hidden.beds[at]
+
+    game.fire(pulse)
+  }
+
+  game.is_solved() and game.stars() == 3
 }

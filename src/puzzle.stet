@@ -29,8 +29,11 @@ pub type Puzzle { pub readonly title: Text, pub readonly goal: Goal, pub readonl
   claim @hidden.pulses.size > 0 and @goal.is_met(@hidden.end())
   claim every at in 0..@hidden.pulses.size { not @goal.is_met(@hidden.beds[at]) }
 
-// Makes a puzzle by running the pulses. Returns none unless the last is the first to meet the goal,
-// so whatever proposes them needn't be trusted.
+  // None of them is under an empty column, where a player couldn't send it.
+  claim every at, pulse in @hidden.pulses { not @hidden.beds[at].columns[pulse.vent].is_empty() }
+
+// Makes a puzzle by running the pulses. Returns none unless each has grains to lift and the last is
+// the first to meet the goal, so whatever proposes them needn't be trusted.
 pub fn Puzzle.from_pulses(
   title: Str,
   take goal: Goal,
@@ -39,7 +42,10 @@ pub fn Puzzle.from_pulses(
 ) -> Puzzle? {
   var hidden = Trail(start)
   for pulse in pulses {
-    if pulse.vent >= hidden.end().width() { return none }
+    invariant every at, sent in hidden.pulses { not hidden.beds[at].columns[sent.vent].is_empty() }
+
+    above = try hidden.end().columns.get(pulse.vent)
+    if above.is_empty() { return none }
     hidden.run(pulse)
   }
 

@@ -29,3 +29,9 @@ test "pulses make a puzzle only if the last of them solves it" {
 test "a pulse from a vent that isn't there makes no puzzle" {
   expect Puzzle.from_pulses("", :garnets, bed_of("Gc"), [Pulse { vent: 1, strength: 1 }]) is none
 }
+
+test "a pulse that a player would be refused makes no puzzle" {
+  pulses = [Pulse { vent: 1, strength: 1 }, Pulse { vent: 0, strength: 1 }]
+  expect Puzzle.from_pulses("", :garnets, bed_of("Gc|S"), pulses) is not none
+  expect Puzzle.from_pulses("", :garnets, bed_of("Gc|"), pulses) is none
+}
