@@ -27,7 +27,7 @@ pub spec fn Bed.has_room(self, column: Int) -> Bool {
   0 <= column < @columns.size and @columns[column].size < rim
 }
 
-spec fn count_in(columns: [List<Grain>], kind: Grain) -> Int {
+pub spec fn count_in(columns: [List<Grain>], kind: Grain) -> Int {
   columns.sum(column => column.count_of(kind))
 }
 

@@ -1,6 +1,6 @@
 // One pulse as a series of still shots. The game never depends on them: `Bed.after` decides where
 // the grains end up, and this shows them getting there.
-import ./bed { Bed, drift, landing, rim }
+import ./bed { Bed, count_in, drift, landing, rim }
 import ./grain { Grain }
 import ./pulse { Pulse }
 
@@ -32,11 +32,20 @@ pub data Shot {
   cloud: List<Mote> = [],
 }
 
+pub spec fn Shot.count(self, kind: Grain) -> Int {
+  count_in(@resting, kind) + @cloud.count(mote => mote.grain == kind)
+}
+
 // The first shot is the bed before the pulse, and the last is the bed after it.
 pub fn shots_of(bed: Bed, pulse: Pulse) -> List<Shot> {
   require pulse.vent < bed.width()
 
-  var camera = Camera { scene: Shot { vent: pulse.vent, resting: bed.columns } }
+  // Every grain is in every shot, either at rest or in the water.
+  claim every shot in result {
+    every kind: Grain { shot.count(kind) == bed.count(kind) }
+  }
+
+  var camera = Camera { bed, scene: Shot { vent: pulse.vent, resting: bed.columns } }
   camera.snap(:waiting)
   camera.loosen(pulse)
   camera.rise()
@@ -47,7 +56,14 @@ pub fn shots_of(bed: Bed, pulse: Pulse) -> List<Shot> {
   camera.shots
 }
 
-type Camera { scene: Shot, shots: List<Shot> = [] }
+// `bed` is as it was before the pulse.
+type Camera { bed: Bed, scene: Shot, shots: List<Shot> = [] }
+  claim every kind: Grain { @scene.count(kind) == @bed.count(kind) }
+  claim every shot in @shots {
+    every kind: Grain { shot.count(kind) == @bed.count(kind) }
+  }
+
+  claim every method { @bed == old @bed and @scene.vent == old @scene.vent }
 
 fn Camera.snap(edit self, phase: Phase) { @shots.push(Shot { ..@scene, phase }) }
 
