@@ -1,7 +1,7 @@
 // One pulse as a series of still shots. The game never depends on them: `Bed.after` decides where
 // the grains end up, and this shows them getting there.
-import ./bed { Bed, count_in, drift, landing, rim }
-import ./grain { Grain }
+import ./bed { Bed, count_in, destination, drift, has_spilled, landed_on, landing, rim }
+import ./grain { Grain, drop_order, drops_as_sorted, is_heaviest_first, swap_keeps_drop_order }
 import ./pulse { Pulse }
 
 // A grain in the water. `across` is how many half columns it is to the right of the vent.
@@ -36,9 +36,16 @@ pub spec fn Shot.count(self, kind: Grain) -> Int {
   count_in(@resting, kind) + @cloud.count(mote => mote.grain == kind)
 }
 
-// The first shot is the bed before the pulse, and the last is the bed after it.
+pub spec fn Shot.lifted(self) -> [Grain] { @cloud.map(mote => mote.grain) }
+
 pub fn shots_of(bed: Bed, pulse: Pulse) -> List<Shot> {
   require pulse.vent < bed.width()
+
+  // The first shot is the bed before the pulse, and the last is the bed after it.
+  claim result.first() is some(first) and first.resting == bed.columns and first.cloud.is_empty()
+  claim result.last() is some(last)
+    and last.resting == bed.after(pulse).columns
+    and last.cloud.is_empty()
 
   // Every grain is in every shot, either at rest or in the water.
   claim every shot in result {
@@ -51,8 +58,35 @@ pub fn shots_of(bed: Bed, pulse: Pulse) -> List<Shot> {
   camera.rise()
   camera.sort()
   camera.spill()
-  for turn in 0..camera.scene.cloud.size { camera.drop_next(turn) }
+  spec cloud = bed.cloud(pulse)
+  prove camera.scene.lifted() == cloud
+  for turn in 0..camera.scene.cloud.size {
+    invariant camera.scene.vent == pulse.vent and camera.bed == bed
+    invariant camera.shots.first() is some(first)
+      and first.resting == bed.columns
+      and first.cloud.is_empty()
+    invariant camera.scene.lifted() == cloud[turn..]
+    invariant has_spilled(camera.scene.resting, bed.columns, pulse.vent, turn)
+    invariant every column in 0..bed.width() {
+      camera.scene.resting[column]
+        == bed.unlifted(pulse, column) + landed_on(column, bed.columns, pulse.vent, cloud[..turn])
+    }
+
+    prove landing(camera.scene.resting, pulse.vent, turn)
+      == destination(bed.columns, pulse.vent, turn)
+    camera.drop_next(turn)
+  }
+
+  prove camera.scene.cloud.is_empty()
+  prove cloud[..cloud.size] == cloud
+  prove every column in 0..bed.width() {
+    camera.scene.resting[column] == bed.after(pulse).columns[column]
+  }
+
+  prove camera.scene.resting == bed.after(pulse).columns
   camera.snap(:settled)
+  prove camera.shots[camera.shots.size - 1].cloud.is_empty()
+  prove camera.shots[camera.shots.size - 1].resting == bed.after(pulse).columns
   camera.shots
 }
 
@@ -64,12 +98,28 @@ type Camera { bed: Bed, scene: Shot, shots: List<Shot> = [] }
   }
 
   claim every method { @bed == old @bed and @scene.vent == old @scene.vent }
+  claim every method { (old @shots).is_prefix_of(@shots) }
 
-fn Camera.snap(edit self, phase: Phase) { @shots.push(Shot { ..@scene, phase }) }
+fn Camera.snap(edit self, phase: Phase) {
+  claim @scene == old @scene and @shots == old @shots + [Shot { ..@scene, phase }]
+
+  @shots.push(Shot { ..@scene, phase })
+}
 
 fn Camera.loosen(edit self, pulse: Pulse) {
+  proved require @scene.resting == @bed.columns
+    and @scene.cloud.is_empty()
+    and pulse.vent < @bed.width()
+
+  claim @scene.resting == @bed.columns.with_item_at(pulse.vent, @bed.unlifted(pulse, pulse.vent))
+  claim drop_order(@scene.lifted()) == @bed.cloud(pulse)
+
   var force_left: Int = pulse.force()
   for height in 0..pulse.lift(@scene.resting[pulse.vent]) {
+    invariant @scene.resting
+      == @bed.columns.with_item_at(pulse.vent, @bed.columns[pulse.vent][height..])
+    invariant @scene.lifted() == @bed.columns[pulse.vent][..height]
+
     grain = @scene.resting[pulse.vent].remove(0)
     @scene.cloud.push(Mote { grain, height })
     @scene.gap += 1
@@ -85,6 +135,8 @@ fn Camera.loosen(edit self, pulse: Pulse) {
 
 // The cloud rises until its top clears the rim, while the rest of the column sinks to the floor.
 fn Camera.rise(edit self) {
+  claim @scene.resting == old @scene.resting and @scene.lifted() == (old @scene).lifted()
+
   top = @scene.cloud.last()?.height else return
   for step in 0..max(rim - top, @scene.gap) {
     if step < rim - top {
@@ -98,14 +150,24 @@ fn Camera.rise(edit self) {
 
 // In each shot, a grain can sink past one lighter grain.
 fn Camera.sort(edit self) {
+  claim @scene.resting == old @scene.resting
+  claim @scene.lifted() == drop_order((old @scene).lifted())
+
   loop {
+    invariant drop_order(@scene.lifted()) == drop_order((old @scene).lifted())
+
     var at = 1, has_moved = false
     while at < @scene.cloud.size {
+      invariant drop_order(@scene.lifted()) == drop_order((old @scene).lifted())
+      invariant has_moved or is_heaviest_first(@scene.lifted()[..min(at, @scene.cloud.size)])
+
       lower = @scene.cloud[at - 1].grain
       upper = @scene.cloud[at].grain
       if upper.weight > lower.weight {
+        spec before = @scene.lifted()
         @scene.cloud[at - 1].grain = upper
         @scene.cloud[at].grain = lower
+        proof swap_keeps_drop_order(before, @scene.lifted(), at)
         has_moved = true
         at += 1
       }
@@ -113,13 +175,19 @@ fn Camera.sort(edit self) {
       at += 1
     }
 
-    if not has_moved { return }
+    if not has_moved {
+      proof drops_as_sorted(@scene.lifted())
+      return
+    }
+
     @snap(:sorting)
   }
 }
 
 // The cloud fans out above the rim in rows of three, where nothing can be in its way.
 fn Camera.spill(edit self) {
+  claim @scene.resting == old @scene.resting and @scene.lifted() == (old @scene).lifted()
+
   loop {
     before = copy @scene.cloud
     for turn, edit mote in @scene.cloud {
@@ -137,6 +205,19 @@ fn Camera.spill(edit self) {
 
 // A grain falls as many rows in each shot as it weighs.
 fn Camera.drop_next(edit self, turn: Size) {
+  proved require not @scene.cloud.is_empty() and @scene.vent < @scene.resting.size
+
+  claim @scene.lifted() == (old @scene).lifted()[1..]
+  claim @scene.resting.size == (old @scene).resting.size
+  claim every column, grains in (old @scene).resting {
+    @scene.resting[column]
+      == if column == landing((old @scene).resting, @scene.vent, turn) {
+        grains + [(old @scene).cloud[0].grain]
+      } else {
+        grains
+      }
+  }
+
   grain = @scene.cloud[0].grain
   column = landing(@scene.resting, @scene.vent, turn)
   offset = column - @scene.vent

@@ -56,6 +56,25 @@ pub spec fn of_weight(grains: [Grain], weight: Int) -> [Grain] {
   grains.filter(grain => grain.weight == weight)
 }
 
+pub proof fn drops_as_sorted(grains: [Grain]) {
+  require is_heaviest_first(grains)
+
+  claim drop_order(grains) == grains
+}
+
+// Two neighbors of different weights can change places, and the grains still drop in the same
+// order.
+pub proof fn swap_keeps_drop_order(before: [Grain], after: [Grain], at: Int) {
+  require 0 < at < before.size and before[at - 1].weight != before[at].weight
+  require after == before.with_item_at(at - 1, before[at]).with_item_at(at, before[at - 1])
+
+  claim drop_order(after) == drop_order(before)
+
+  prove before == before[..at - 1] + [before[at - 1], before[at]] + before[at + 1..]
+  prove after == before[..at - 1] + [before[at], before[at - 1]] + before[at + 1..]
+  prove every weight in 1..4 { of_weight(after, weight) == of_weight(before, weight) }
+}
+
 proof fn drop_order_sorts(grains: [Grain]) {
   claim is_permutation(drop_order(grains), grains)
   claim is_heaviest_first(drop_order(grains))
