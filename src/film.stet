@@ -1,5 +1,7 @@
 // One pulse as a series of still shots. The game never depends on them: `Bed.after` decides where
 // the grains end up, and this shows them getting there.
+part proofs/film_ends
+
 import ./bed { Bed, count_in, destination, drift, has_spilled, landed_on, landing, rim }
 import ./grain { Grain, drop_order, drops_as_sorted, is_heaviest_first, swap_keeps_drop_order }
 import ./pulse { Pulse }
@@ -52,6 +54,8 @@ pub fn shots_of(bed: Bed, pulse: Pulse) -> List<Shot> {
     every kind: Grain { shot.count(kind) == bed.count(kind) }
   }
 
+  claim terminates
+
   var camera = Camera { bed, scene: Shot { vent: pulse.vent, resting: bed.columns } }
   camera.snap(:waiting)
   camera.loosen(pulse)
@@ -66,6 +70,7 @@ pub fn shots_of(bed: Bed, pulse: Pulse) -> List<Shot> {
       and first.resting == bed.columns
       and first.cloud.is_empty()
     invariant camera.scene.lifted() == cloud[turn..]
+    invariant every at, mote in camera.scene.cloud { mote.across == 2 * drift(turn + at) }
     invariant has_spilled(camera.scene.resting, bed.columns, pulse.vent, turn)
     invariant every column in 0..bed.width() {
       camera.scene.resting[column]
@@ -155,10 +160,18 @@ fn Camera.sort(edit self) {
 
   loop {
     invariant drop_order(@scene.lifted()) == drop_order((old @scene).lifted())
+    decreases potential(@scene.lifted())
 
+    spec at_first = potential(@scene.lifted())
     var at = 1, has_moved = false
     while at < @scene.cloud.size {
       invariant drop_order(@scene.lifted()) == drop_order((old @scene).lifted())
+      invariant if has_moved {
+        potential(@scene.lifted()) < at_first
+      } else {
+        potential(@scene.lifted()) == at_first
+      }
+
       invariant has_moved or is_heaviest_first(@scene.lifted()[..min(at, @scene.cloud.size)])
 
       lower = @scene.cloud[at - 1].grain
@@ -168,6 +181,7 @@ fn Camera.sort(edit self) {
         @scene.cloud[at - 1].grain = upper
         @scene.cloud[at].grain = lower
         proof swap_keeps_drop_order(before, @scene.lifted(), at)
+        proof swap_lowers_potential(before, @scene.lifted(), at)
         has_moved = true
         at += 1
       }
@@ -187,10 +201,20 @@ fn Camera.sort(edit self) {
 // The cloud fans out above the rim in rows of three, where nothing can be in its way.
 fn Camera.spill(edit self) {
   claim @scene.resting == old @scene.resting and @scene.lifted() == (old @scene).lifted()
+  claim every turn, mote in @scene.cloud { mote.across == 2 * drift(turn) }
 
   loop {
+    decreases steps_to_spill(@scene.cloud)
+
     before = copy @scene.cloud
     for turn, edit mote in @scene.cloud {
+      invariant @scene.cloud.size == before.size
+      invariant every at in turn..before.size { @scene.cloud[at] == before[at] }
+      invariant every at in 0..turn {
+        steps_for(@scene.cloud[at], at) == max(steps_for(before[at], at) - 1, 0)
+          and (steps_for(before[at], at) == 0) == (@scene.cloud[at] == before[at])
+      }
+
       if mote.height < rim + turn / 3 {
         mote.height += 1
       } else {
@@ -199,6 +223,7 @@ fn Camera.spill(edit self) {
     }
 
     if @scene.cloud == before { return }
+    proof steps_run_down(before, @scene.cloud)
     @snap(:spilling)
   }
 }
@@ -206,8 +231,9 @@ fn Camera.spill(edit self) {
 // A grain falls as many rows in each shot as it weighs.
 fn Camera.drop_next(edit self, turn: Size) {
   proved require not @scene.cloud.is_empty() and @scene.vent < @scene.resting.size
+  proved require @scene.cloud[0].across == 2 * drift(turn)
 
-  claim @scene.lifted() == (old @scene).lifted()[1..]
+  claim @scene.cloud == (old @scene).cloud[1..]
   claim @scene.resting.size == (old @scene).resting.size
   claim every column, grains in (old @scene).resting {
     @scene.resting[column]
@@ -224,6 +250,9 @@ fn Camera.drop_next(edit self, turn: Size) {
   floor = @scene.resting[column].size
   phase: Phase = if offset == drift(turn) { :drops(grain, offset) } else { :slides_back(grain) }
   while @scene.cloud[0].height > floor {
+    invariant offset == 0 or @scene.cloud[0].across == 2 * offset
+    decreases (@scene.cloud[0].across.abs(), @scene.cloud[0].height - floor)
+
     edit mote = @scene.cloud[0]
     if mote.across == 2 * offset {
       mote.height = max(mote.height - grain.weight, floor)
