@@ -33,6 +33,13 @@ pub type App {
   claim @game.puzzle == puzzle_at(@level)
   claim every level, left in @shelved { left.puzzle == puzzle_at(level) }
 
+  // A pulse that's on show is one of this game's.
+  claim match @mode {
+    :settling(replay) | :replaying(replay, :played) => replay.trail == @game.played
+    :replaying(replay, :hidden) => replay.trail == @game.puzzle.hidden
+    :aiming | :reading_rules => true
+  }
+
   // Whatever the player does, the puzzles that they aren't playing stay as they were left.
   claim every method except [change_puzzle] {
     @level == old @level and identical(@shelved, old @shelved)
@@ -94,7 +101,11 @@ pub fn App.control_replay(edit self, control: Control) {
   if edit @mode is :replaying(replay, _) { replay.control(control) }
 }
 
-pub fn App.open_rules(edit self) { @mode = :reading_rules }
+pub fn App.open_rules(edit self) {
+  claim @game == old @game
+
+  @mode = :reading_rules
+}
 
 pub fn App.resume(edit self) {
   claim @game == old @game
@@ -104,6 +115,8 @@ pub fn App.resume(edit self) {
 
 // A vent or a strength that doesn't exist is ignored.
 pub fn App.aim_at(edit self, vent: Int, strength: Int) {
+  claim @game == old @game
+
   if 0 <= vent < @game.bed().width() and Strength.of(strength) is some(valid) {
     @aim = Pulse { vent, strength: valid }
   }
@@ -130,6 +143,7 @@ pub fn App.undo(edit self) {
   claim @game.played.is_rewound(old @game.played, max((old @game).played.pulses.size - 1, 0))
 
   @game.undo()
+  @mode = :aiming
 }
 
 pub fn App.restart(edit self) {
@@ -137,6 +151,7 @@ pub fn App.restart(edit self) {
   claim @game.played.is_rewound(old @game.played, 0)
 
   @game.restart()
+  @mode = :aiming
 }
 
 // Undo gives the player back exactly the game that they had before a pulse.
@@ -153,6 +168,8 @@ pub fn undo_restores(app: App) -> Bool {
 
 // Aims the next hidden pulse, or says how far back the player left their trail.
 pub fn App.give_hint(edit self) {
+  claim @game == old @game
+
   if @game.is_solved() {
     @notice = :refused(:solved)
     return
@@ -180,5 +197,6 @@ pub fn App.change_puzzle(edit self, offset: Int) {
   @shelved[@level] = Frozen.of(@game)
   @game = if @shelved.swap_remove(level) is some(left) { left } else { Game(puzzle_at(level)) }
   @level = level
+  @mode = :aiming
   @aim = first_aim(@game)
 }

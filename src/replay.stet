@@ -12,9 +12,15 @@ pub type Replay {
   shots: Frozen<List<Shot>>,
   at: Size = 0,
 }
+  // The shot on show is from the film of that pulse, on the bed that it was really sent on.
+  claim @index < @trail.pulses.size and @at < @shots.size
+  claim @shots.value == shots_of(@trail.beds[@index], @trail.pulses[@index])
+  claim every method { @trail == old @trail }
 
 pub fn Replay.new(take trail: Trail, index: Size) -> Replay {
   require index < trail.pulses.size
+
+  claim result.trail == old trail and result.index == index
 
   shots = Frozen.of(shots_of(trail.beds[index], trail.pulses[index]))
   Replay { trail, index, shots }
