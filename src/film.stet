@@ -7,7 +7,7 @@ import ./grain { Grain, drop_order, drops_as_sorted, is_heaviest_first, swap_kee
 import ./pulse { Pulse }
 
 // A grain in the water. `across` is how many half columns it is to the right of the vent.
-pub data Mote { grain: Grain, across: Int = 0, height: Int }
+pub data Mote { grain: Grain, across: Int = 0, height: Int } where -2 <= across <= 2
 
 pub type Phase =
   | waiting
@@ -55,6 +55,7 @@ pub fn shots_of(bed: Bed, pulse: Pulse) -> List<Shot> {
   }
 
   claim terminates
+  claim never panics
 
   var camera = Camera { bed, scene: Shot { vent: pulse.vent, resting: bed.columns } }
   camera.snap(:waiting)
@@ -118,6 +119,7 @@ fn Camera.loosen(edit self, pulse: Pulse) {
 
   claim @scene.resting == @bed.columns.with_item_at(pulse.vent, @bed.unlifted(pulse, pulse.vent))
   claim drop_order(@scene.lifted()) == @bed.cloud(pulse)
+  claim every mote in @scene.cloud { 0 <= mote.height < rim }
 
   var force_left: Int = pulse.force()
   for height in 0..pulse.lift(@scene.resting[pulse.vent]) {
@@ -140,10 +142,14 @@ fn Camera.loosen(edit self, pulse: Pulse) {
 
 // The cloud rises until its top clears the rim, while the rest of the column sinks to the floor.
 fn Camera.rise(edit self) {
+  proved require every mote in @scene.cloud { 0 <= mote.height < rim }
+
   claim @scene.resting == old @scene.resting and @scene.lifted() == (old @scene).lifted()
 
   top = @scene.cloud.last()?.height else return
   for step in 0..max(rim - top, @scene.gap) {
+    invariant every mote in @scene.cloud { mote.height < rim + min(step, rim) }
+
     if step < rim - top {
       for edit mote in @scene.cloud { mote.height += 1 }
     }
