@@ -1,3 +1,7 @@
+import ./film { shots_of }
+import ./levels { max_width }
+import ./pulse { max_strength }
+import ./sight { moving, picture_on, spring_on, still }
 import ./sketch { bed_of }
 
 test "columns stand on their vents, between the banks" {
@@ -37,4 +41,66 @@ fn goal_text(wanted: Goal, sketch: Str) -> Text {
 test "the goal ticks off finished bands and uncovered garnets" {
   expect goal_text(:picture(bed_of("Sc|Sc")), "Scc|S").contains("│ •  • │\n │••••••│ ✓\n")
   expect goal_text(:garnets, "Gcc|SG").contains("Vent 1: under 2\n ◆◆◆ Vent 2: on top ✓")
+}
+
+// Returns the square of how far a grain's color is from another.
+fn distance(grain: Grain, other: Color) -> Int {
+  (:rgb(red, green, blue), :rgb(r, g, b)) = (swatch(grain).style.background, other) else {
+    panic("a terminal's theme would choose that color")
+  }
+
+  (Int(red) - r).pow(2) + (Int(green) - g).pow(2) + (Int(blue) - b).pow(2)
+}
+
+test "no two grains are close in color" {
+  grain = each(Grain.all)
+  expect Grain.all.filter(other => distance(grain, swatch(other).style.background) < 50 * 50)
+    == [grain]
+}
+
+// The web's ivory, pink, goldenrod, medium sea green, slate gray and crimson.
+table named_color(grain: Grain) -> Color {
+  :chalk  => :rgb(255, 255, 240)
+  :shell  => :rgb(255, 192, 203)
+  :amber  => :rgb(218, 165, 32)
+  :jade   => :rgb(60, 179, 113)
+  :slate  => :rgb(112, 128, 144)
+  :garnet => :rgb(220, 20, 60)
+}
+
+test "a grain has the color that its name suggests" {
+  grain = each(Grain.all)
+  expect Grain.all.min_by(name => distance(grain, named_color(name))) == grain
+}
+
+type SmallBed = Bed where 1 <= it.width() <= max_width
+
+test "a bed at rest is drawn grain for grain" (bed: SmallBed) {
+  var frame = Frame.new((spring_cells(bed.width()), spring_rows))
+  spring(edit frame, bed)
+  expect spring_on(frame) == still(bed.columns)
+}
+
+test "a picture is drawn grain for grain" {
+  var frame = Frame.new((goal_cells, spring_rows))
+  goal(edit frame, :picture(bed_of("Saj|Gsc|j")), bed_of("Sac|Gjj|s"))
+  expect picture_on(frame)
+    == [[:slate, :garnet, :jade], [:amber, :shell, none], [:jade, :chalk, none]]
+}
+
+fn expect_drawn(bed: Bed, pulse: Pulse) {
+  for shot in shots_of(bed, pulse) {
+    var frame = Frame.new((spring_cells(bed.width()), spring_rows))
+    spring_in_motion(edit frame, shot)
+    expect spring_on(frame) == moving(shot)
+  }
+}
+
+test "every shot is drawn grain for grain" (bed: SmallBed, pulse: Pulse) {
+  expect_drawn(bed, Pulse { ..pulse, vent: pulse.vent % bed.width() })
+}
+
+test "so is a shot of a full column, or of one beside a bank" {
+  bed = bed_of("cscscscsaS|csajcscsGc|SSSSSjSSa")
+  expect_drawn(bed, Pulse { vent: each(0..3), strength: each(1, max_strength) })
 }

@@ -1,0 +1,100 @@
+// Reads a frame as a player would. It knows a grain only by its swatch on the page of rules.
+import extra/tui { Frame, Style }
+import ./film { Shot }
+import ./grain { Grain }
+import ./paint { swatch }
+
+type Cell { char: Char, style: Style }
+
+fn cells_of(frame: Frame) -> List<List<Cell>> {
+  frame.runs().map(runs => {
+    runs.flat_map(run => run.text.char_list().map(char => Cell { char, style: run.style }))
+  })
+}
+
+// Returns the grain whose face and color are on the three cells around this one.
+fn face_at(row: [Cell], middle: Int, swatches: [List<Cell>]) -> Grain? {
+  if not 1 <= middle < row.size - 1 { return none }
+  Grain.all[try swatches.find_where(cells => row[middle - 1..middle + 2] == cells)]
+}
+
+fn all_swatches() -> List<List<Cell>> {
+  Grain.all.map(grain => {
+    swatch(grain).text.char_list().map(char => Cell { char, style: swatch(grain).style })
+  })
+}
+
+// A place in the spring. `across` is in cells from the middle of the first column.
+pub data Place { across: Int, height: Int }
+
+// A grain at rest has wide edges in its color. One in the water has only a face, which may cover
+// that of a grain at rest.
+pub data Sight { edges: Map<Place, Grain> = Map(), faces: Map<Place, Grain> = Map() }
+
+pub fn spring_on(frame: Frame) -> Sight {
+  rows = cells_of(frame)
+  surface = rows.find_where(row => row.any(cell => cell.char == '~')) else panic("no surface")
+  floor = rows.find_where(row => row.any(cell => cell.char is '△' | '▲')) else panic("no floor")
+  first = rows[floor].find_where(cell => cell.char is '△' | '▲') else panic("no vent")
+  end = rows[surface].find_last_where(cell => cell.char == '~') else panic("no surface")
+  swatches = all_swatches()
+  var sight = Sight {}
+  for at in surface + 1..floor {
+    row = rows[at]
+    var middle = 2
+    while middle < end - 1 {
+      place = Place { across: middle - first, height: floor - 1 - at }
+      if row[middle - 2].char == '▐' and row[middle + 2].char == '▌' {
+        color = row[middle - 2].style.color
+        sight.edges[place] = Grain.all.first_where(grain => swatch(grain).style.background == color)
+          else panic("no grain has that color")
+      }
+
+      // Two faces can touch, so no cell is read twice.
+      if face_at(row, middle, swatches) is some(grain) {
+        sight.faces[place] = grain
+        middle += 3
+      } else {
+        middle += 1
+      }
+    }
+  }
+
+  sight
+}
+
+// What ought to be seen of these columns at rest.
+pub fn still(columns: [List<Grain>]) -> Sight { moving(Shot { vent: 0, resting: columns }) }
+
+// What ought to be seen in this shot.
+pub fn moving(shot: Shot) -> Sight {
+  var sight = Sight {}
+  for column, grains in shot.resting {
+    for at, grain in grains {
+      place = Place {
+        across: 5 * column,
+        height: if column == shot.vent { shot.gap + at } else { at },
+      }
+
+      sight.edges[place] = grain
+      sight.faces[place] = grain
+    }
+  }
+
+  for mote in shot.cloud {
+    aside = mote.across.sign() * [0, 3, 5][mote.across.abs()]
+    sight.faces[Place { across: 5 * shot.vent + aside, height: mote.height }] = mote.grain
+  }
+
+  sight
+}
+
+// Returns the rows of the goal's picture, from the floor up.
+pub fn picture_on(frame: Frame) -> List<List<Grain?>> {
+  swatches = all_swatches()
+  cells_of(frame).reversed().filter_map(row => {
+    left = try row.find_where(cell => cell.char == '│')
+    right = try row.find_last_where(cell => cell.char == '│')
+    List.filled_by((right - left) / 3, column => face_at(row, left + 2 + 3 * column, swatches))
+  })
+}
