@@ -1,4 +1,6 @@
 // A Session runs the view with no terminal.
+import ./grain { Grain }
+import ./sight { moving, spring_on, still }
 import ./sketch { bed_of }
 
 const up = "\x1b[A"
@@ -14,9 +16,11 @@ fn Player.new(level: Int = 1) -> Player {
 }
 
 // Returns the text on the screen after these keys are typed.
-fn Player.press(edit self, keys: Str) -> Text {
+fn Player.press(edit self, keys: Str) -> Text { @look_after(keys).text() }
+
+fn Player.look_after(edit self, keys: Str) -> Frame {
   @session.send_keys(keys, uses_alt: false)
-  @session.render((edit provider) => with ui.View = edit provider { show(edit @app) }).text()
+  @session.render((edit provider) => with ui.View = edit provider { show(edit @app) })
 }
 
 // Returns the text on the screen once nothing is moving.
@@ -169,4 +173,137 @@ test "any keys at any time leave a whole screen" (steps: [(u8, Bool); 30]) {
     screen = player.press(all_keys[choice % all_keys.size])
     expect screen.contains("q quit") and not screen.contains("…")
   }
+}
+
+// What a replay ought to say of a pulse, and the bed that this story leaves. It shares no code with
+// the game or the film.
+fn story(columns: [List<Grain>], pulse: Pulse) -> (List<Text>, List<List<Grain>>) {
+  var lines: List<Text> = ["The vent opens."]
+  var bed = copy columns, lifted = List<Grain>(), force = 3 * pulse.strength
+  for grain in columns[pulse.vent] {
+    fate = if force >= grain.weight { "rises" } else { "stays" }
+    lines.push("Force left: {force}. The {grain.name} weighs {grain.weight}, so it {fate}.")
+    if force < grain.weight { break }
+    lifted.push(bed[pulse.vent].remove(0))
+    force -= grain.weight
+  }
+
+  dropping = lifted.sorted_by(grain => -grain.weight)
+  lines.push("The lifted grains rise, and any others sink to the floor.")
+  if dropping != lifted { lines.push("Heavy grains sink past lighter ones.") }
+  if lifted.size > 1 { lines.push("The grains spill sideways.") }
+  for turn, grain in dropping {
+    (column, way) = match turn % 3 {
+      0 => (pulse.vent + 0, "straight down")
+      1 => (pulse.vent - 1, "to the left")
+      else => (pulse.vent + 1, "to the right")
+    }
+
+    if bed.get(column) is some(grains) and grains.size < 10 {
+      lines.push("The {grain.name} drops {way}.")
+      bed[column].push(grain)
+    } else {
+      lines.push("The {grain.name} finds no room there, and slides back.")
+      bed[pulse.vent].push(grain)
+    }
+  }
+
+  lines.push("The bed has settled.")
+  lines.dedup()
+  (lines, bed)
+}
+
+// What the goal ought to show of a bed: for a picture, which bands are ticked, from the top down.
+fn progress(goal: Goal, columns: [List<Grain>]) -> List<Text> {
+  var lines = List<Text>()
+  if goal is :picture(picture) {
+    for height, band in reverse picture.columns[0] {
+      lines.push(if columns.all(column => column.get(height) == band) { "✓" } else { "" })
+    }
+  }
+
+  for vent, column in columns {
+    for height, grain in column {
+      cover = column.size - 1 - height
+      state = if cover == 0 { "on top ✓" } else { "under {cover}" }
+      if grain is :garnet { lines.push("{vent + 1}: {state}") }
+    }
+  }
+
+  lines
+}
+
+fn progress_on(frame: Frame) -> List<Text> {
+  frame.text().lines().filter_map(line => {
+    if line.contains("│") { return "{(try line.split_text("│").last()).trim()}" }
+    "{(try line.cut_text("◆◆◆ Vent ").1).trim()}"
+  })
+}
+
+// Steps through a replay that's at its start, and checks every screen against the story.
+fn Player.expect_replay(edit self, whose: Str, pulses: [Pulse]) {
+  goal = copy @app.game.puzzle.goal
+  var before = copy @app.game.puzzle.hidden.start().columns
+  for index, pulse in pulses {
+    (lines, after) = story(before, pulse)
+    var frame = @look_after(""), told = List<Text>()
+    expect spring_on(frame) == still(before)
+    loop {
+      :replaying(replay, _) = @app.mode else panic("the replay has closed")
+      expect spring_on(frame) == moving(replay.shot())
+      expect frame.text().contains("{whose} pulse {index + 1} of {pulses.size}")
+      expect frame.text().contains("Vent {pulse.vent + 1}   Strength {pulse.strength} ")
+      expect frame.text().contains("[{pulse.vent + 1}]")
+      told.push(frame.text().lines()[20].trim())
+      if told.last() == "The bed has settled." { break }
+      expect progress_on(frame) == progress(goal, before)
+      frame = @look_after(right)
+    }
+
+    told.dedup()
+    expect told == lines
+    expect spring_on(frame) == still(after) and progress_on(frame) == progress(goal, after)
+    _ = @press(right)
+    before = after
+  }
+}
+
+test "a replay of the hidden pulses draws and says what they do" {
+  var player = Player(each(1..=6))
+  _ = player.press("s")
+  player.expect_replay("Hidden", copy player.app.game.puzzle.hidden.pulses)
+}
+
+fn keys_to_send(pulse: Pulse) -> Text {
+  "{pulse.vent + 1}" + down.repeat(max_strength) + up.repeat(pulse.strength - 1) + " "
+}
+
+// These have every pattern and every recipe.
+type EarlyLevel = Int where 1 <= it <= 15
+
+test "so does a replay of the player's" (level: EarlyLevel, drawn: [Pulse; 2]) {
+  var player = Player(level)
+  for pulse in drawn {
+    _ = player.press(keys_to_send(Pulse {
+      ..pulse,
+      vent: pulse.vent % player.app.game.bed().width(),
+    }))
+  }
+
+  _ = player.press("r" + up)
+  player.expect_replay("Your", copy player.app.game.played.pulses)
+}
+
+test "a pulse is drawn truly as it's sent, and the goal waits for it to settle" {
+  var player = Player()
+  var frame = player.look_after("2{up}{up}{up} "), shots = 0
+  while player.app.mode is :settling(replay) {
+    expect spring_on(frame) == moving(replay.shot()) and progress_on(frame) == ["", ""]
+    player.session.advance(30ms)
+    frame = player.look_after("")
+    shots += 1
+  }
+
+  expect shots > 20
+  expect spring_on(frame) == still(bed_of("Sc|Sc|Sc").columns) and progress_on(frame) == ["✓", "✓"]
 }
