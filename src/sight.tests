@@ -3,6 +3,7 @@ import extra/tui { Frame, Style }
 import ./film { Shot }
 import ./grain { Grain }
 import ./paint { swatch }
+import ./pulse { Pulse }
 
 type Cell { char: Char, style: Style }
 
@@ -28,8 +29,12 @@ fn all_swatches() -> List<List<Cell>> {
 pub data Place { across: Int, height: Int }
 
 // A grain at rest has wide edges in its color. One in the water has only a face, which may cover
-// that of a grain at rest.
-pub data Sight { edges: Map<Place, Grain> = Map(), faces: Map<Place, Grain> = Map() }
+// that of a grain at rest. One that the next pulse would lift has arrows in place of its edges.
+pub data Sight {
+  edges: Map<Place, Grain> = Map(),
+  faces: Map<Place, Grain> = Map(),
+  arrows: Set<Place> = Set(),
+}
 
 pub fn spring_on(frame: Frame) -> Sight {
   rows = cells_of(frame)
@@ -50,6 +55,8 @@ pub fn spring_on(frame: Frame) -> Sight {
           else panic("no grain has that color")
       }
 
+      if row[middle - 2].char == '↑' and row[middle + 2].char == '↑' { _ = sight.arrows.add(place) }
+
       // Two faces can touch, so no cell is read twice.
       if face_at(row, middle, swatches) is some(grain) {
         sight.faces[place] = grain
@@ -65,6 +72,20 @@ pub fn spring_on(frame: Frame) -> Sight {
 
 // What ought to be seen of these columns at rest.
 pub fn still(columns: [List<Grain>]) -> Sight { moving(Shot { vent: 0, resting: columns }) }
+
+// What ought to be seen while the player aims this pulse.
+pub fn aimed(columns: [List<Grain>], pulse: Pulse) -> Sight {
+  var sight = still(columns), force = 3 * pulse.strength
+  for height, grain in columns[pulse.vent] {
+    force -= grain.weight
+    if force < 0 { break }
+    place = Place { across: 5 * pulse.vent, height }
+    _ = sight.edges.swap_remove(place)
+    _ = sight.arrows.add(place)
+  }
+
+  sight
+}
 
 // What ought to be seen in this shot.
 pub fn moving(shot: Shot) -> Sight {

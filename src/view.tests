@@ -1,6 +1,7 @@
 // A Session runs the view with no terminal.
 import ./grain { Grain }
-import ./sight { moving, spring_on, still }
+import ./levels { puzzle_at }
+import ./sight { aimed, moving, picture_on, spring_on, still }
 import ./sketch { bed_of }
 
 const up = "\x1b[A"
@@ -107,6 +108,8 @@ test "any pulse can be replayed, and the puzzle is as it was afterwards" {
   _ = player.press("2{up} 1 ")
   before = player.watch()
   expect player.press("r").contains("Your pulse 2 of 2")
+  expect player.press(up).contains("Your pulse 1 of 2")
+  expect player.press(down).contains("Your pulse 2 of 2")
   expect player.press(up).contains("Your pulse 1 of 2")
   expect player.press(right + right).contains("Force left: 5. The slate weighs 3, so it rises.")
   expect player.app.pace() is none
@@ -306,4 +309,89 @@ test "a pulse is drawn truly as it's sent, and the goal waits for it to settle" 
 
   expect shots > 20
   expect spring_on(frame) == still(bed_of("Sc|Sc|Sc").columns) and progress_on(frame) == ["✓", "✓"]
+}
+
+type Move = send(Pulse) | undo | start_over | next | previous | hint | look(Diversion)
+
+// Each of these opens something, presses the keys that would change a game, and closes it.
+table Diversion | keys: Str {
+  solution      | "s\x1b[B uxnp1\x1b"
+  rules         | "? uxnp1\x1b"
+}
+
+// The game as a player would keep it on paper: for each puzzle, the beds that it has been through.
+type Notebook { level: Int, beds: Map<Int, List<List<List<Grain>>>> = Map() }
+
+fn Notebook.open(edit self, level: Int) {
+  @level = level
+  if not @beds.has(level) { @beds[level] = [puzzle_at(level).hidden.start().columns] }
+}
+
+// Notes the move, and returns its keys.
+fn Notebook.play(edit self, move: Move, goal: Goal) -> Text {
+  edit beds = @beds[@level]
+  match move {
+    :send(drawn) => {
+      now = copy beds[beds.size - 1]
+      pulse = Pulse { ..drawn, vent: drawn.vent % now.size }
+      if not (now[pulse.vent].is_empty() or goal.is_met(Bed(now))) {
+        beds.push(story(now, pulse).1)
+      }
+
+      keys_to_send(pulse)
+    }
+    :undo => {
+      beds.truncate(max(beds.size - 1, 1))
+      "u"
+    }
+    :start_over => {
+      beds.truncate(1)
+      "x"
+    }
+    :next => {
+      @open(@level + 1)
+      "n"
+    }
+    :previous => {
+      @open(max(@level - 1, 1))
+      "p"
+    }
+    :hint => "h"
+    :look(diversion) => diversion.keys
+  }
+}
+
+fn expect_as_noted(moves: [Move]) {
+  var player = Player(2), notebook = Notebook { level: 2 }
+  notebook.open(2)
+  for move in moves {
+    _ = player.press(notebook.play(move, player.app.game.puzzle.goal))
+
+    // Esc does nothing but skip to the end of a pulse.
+    frame = player.look_after(escape)
+    beds = notebook.beds[notebook.level]
+    bed = beds[beds.size - 1]
+    goal = puzzle_at(notebook.level).goal
+    expect frame.text().contains("Puzzle {notebook.level}:")
+    expect frame.text().contains("Pulses {beds.size - 1} ")
+    expect spring_on(frame)
+      == if goal.is_met(Bed(bed)) { still(bed) } else { aimed(bed, player.app.aim) }
+    expect progress_on(frame) == progress(goal, bed)
+    if goal is :picture(picture) {
+      expect picture_on(frame)
+        == List.filled_by(picture.columns[0].size, height => picture.layer(height))
+    }
+  }
+}
+
+test "the screen agrees with a notebook after any moves" (moves: [Move; 16]) {
+  expect_as_noted(moves)
+}
+
+test "each puzzle keeps its own pulses to undo" {
+  first: Move = :send(Pulse { vent: 1, strength: 2 })
+  second: Move = :send(Pulse { vent: 3, strength: 3 })
+  back: Move = each(:undo, :start_over)
+  away: List<Move> = [first, second, :next, second, first, :previous, :previous, first]
+  expect_as_noted(away + [:next, back, :next, back, :undo, :previous, :undo, :previous, back])
 }
