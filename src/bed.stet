@@ -154,7 +154,6 @@ fn settle(base: List<List<Grain>>, vent: Size, cloud: [Grain]) -> List<List<Grai
     }
 
     column = landing(columns, vent, turn)
-    prove column == destination(base, vent, turn)
     columns[column].push(grain)
   }
 

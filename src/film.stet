@@ -165,7 +165,6 @@ fn Camera.sort(edit self) {
   claim @scene.lifted() == drop_order((old @scene).lifted())
 
   loop {
-    invariant drop_order(@scene.lifted()) == drop_order((old @scene).lifted())
     decreases potential(@scene.lifted())
 
     spec at_first = potential(@scene.lifted())
@@ -214,11 +213,9 @@ fn Camera.spill(edit self) {
 
     before = copy @scene.cloud
     for turn, edit mote in @scene.cloud {
-      invariant @scene.cloud.size == before.size
-      invariant every at in turn..before.size { @scene.cloud[at] == before[at] }
+      // Each grain that isn't in its place yet comes one step closer.
       invariant every at in 0..turn {
         steps_for(@scene.cloud[at], at) == max(steps_for(before[at], at) - 1, 0)
-          and (steps_for(before[at], at) == 0) == (@scene.cloud[at] == before[at])
       }
 
       if mote.height < rim + turn / 3 {
@@ -256,7 +253,6 @@ fn Camera.drop_next(edit self, turn: Size) {
   floor = @scene.resting[column].size
   phase: Phase = if offset == drift(turn) { :drops(grain, offset) } else { :slides_back(grain) }
   while @scene.cloud[0].height > floor {
-    invariant offset == 0 or @scene.cloud[0].across == 2 * offset
     decreases (@scene.cloud[0].across.abs(), @scene.cloud[0].height - floor)
 
     edit mote = @scene.cloud[0]

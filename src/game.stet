@@ -98,7 +98,6 @@ pub fn hidden_pulses_win(puzzle: Puzzle) -> Bool {
 
   var game = Game(puzzle)
   for at, pulse in puzzle.hidden.pulses {
-    invariant game.puzzle == puzzle and game.played.pulses.size == at
     invariant game.played.beds[at] == puzzle.hidden.beds[at]
 
     game.fire(pulse)

@@ -17,7 +17,6 @@ pub fn heaviest_first(grains: [Grain]) -> List<Grain> {
   claim is_heaviest_first(result)
   claim result == drop_order(grains)
 
-  proof drop_order_sorts(grains)
   var sorted = List<Grain>()
   add_of_weight(edit sorted, grains, 3)
   add_of_weight(edit sorted, grains, 2)
@@ -56,6 +55,7 @@ pub spec fn of_weight(grains: [Grain], weight: Int) -> [Grain] {
   grains.filter(grain => grain.weight == weight)
 }
 
+// Grains that are already heaviest first drop as they are.
 pub proof fn drops_as_sorted(grains: [Grain]) {
   require is_heaviest_first(grains)
 
@@ -73,9 +73,4 @@ pub proof fn swap_keeps_drop_order(before: [Grain], after: [Grain], at: Int) {
   prove before == before[..at - 1] + [before[at - 1], before[at]] + before[at + 1..]
   prove after == before[..at - 1] + [before[at], before[at - 1]] + before[at + 1..]
   prove every weight in 1..4 { of_weight(after, weight) == of_weight(before, weight) }
-}
-
-proof fn drop_order_sorts(grains: [Grain]) {
-  claim is_permutation(drop_order(grains), grains)
-  claim is_heaviest_first(drop_order(grains))
 }

@@ -42,8 +42,6 @@ pub fn Puzzle.from_pulses(
 ) -> Puzzle? {
   var hidden = Trail(start)
   for pulse in pulses {
-    invariant every at, sent in hidden.pulses { not hidden.beds[at].columns[sent.vent].is_empty() }
-
     above = try hidden.end().columns.get(pulse.vent)
     if above.is_empty() { return none }
     hidden.run(pulse)

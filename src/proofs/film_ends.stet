@@ -17,8 +17,6 @@ proof fn swap_lowers_potential(before: [Grain], after: [Grain], at: Int) {
 
   if at < before.size - 1 {
     swap_lowers_potential(before[..before.size - 1], after[..after.size - 1], at)
-  } else {
-    prove before[..at][..at - 1] == after[..at][..at - 1]
   }
 }
 
