@@ -71,6 +71,14 @@ test "solving a puzzle earns stars, once the grains have settled" {
   expect player.watch().contains("★ ★ ★  Solved in 1 pulse!")
 }
 
+test "the heading gives par, and a longer solution earns fewer stars" {
+  (wasted, ending) = each((2, "★ ★ ☆  Solved in 3 pulses!"), (4, "★ ☆ ☆  Solved in 5 pulses!"))
+  var player = Player()
+  expect player.press("2" + " ".repeat(wasted)).contains("Pulses {wasted}   Par 1\n")
+  _ = player.press("h ")
+  expect player.watch().contains(ending)
+}
+
 test "a puzzle is as it was left when the player comes back" {
   var player = Player()
   expect player.press("2 n4").contains("Puzzle 2: Shoreline")
@@ -128,6 +136,17 @@ test "watching the hidden pulses doesn't solve the puzzle" {
   expect not player.press(escape).contains("on top ✓")
 }
 
+test "a replay is slow, and lingers on each grain that it weighs" {
+  var player = Player()
+  _ = player.press("s")
+  while player.app.pace() is some(pace) {
+    is_weighing = player.press("").contains("Force left")
+    expect pace >= if is_weighing { 900ms } else { 300ms }
+    player.session.advance(pace)
+    _ = player.press("")
+  }
+}
+
 test "a hint aims the next hidden pulse, or says how many to undo" {
   var player = Player()
   expect player.press("2{up}  h").contains("Undo 2 to rejoin")
@@ -147,6 +166,14 @@ test "the rules fit on the screen" {
   expect rules.contains("◆◆◆ garnet") and rules.contains("Undo is free.")
   expect rules.contains("Esc back to the puzzle")
   expect player.press(each(escape, "\r", "?")).contains("Make this picture")
+}
+
+test "the rules give each grain's face and weight" {
+  var player = Player()
+  rules = player.press("?")
+  expect rules.contains("Weight 1:   •  chalk    ○  shell")
+  expect rules.contains("Weight 2:  • • amber   ○ ○ jade")
+  expect rules.contains("Weight 3:  ••• slate   ◆◆◆ garnet")
 }
 
 const all_keys: List<Text> = [
@@ -299,9 +326,11 @@ test "so does a replay of the player's" (level: EarlyLevel, drawn: [Pulse; 2]) {
 
 test "a pulse is drawn truly as it's sent, and the goal waits for it to settle" {
   var player = Player()
-  var frame = player.look_after("2{up}{up}{up} "), shots = 0
+  _ = player.press("2  ")
+  var frame = player.look_after("{up}{up}{up} "), shots = 0
   while player.app.mode is :settling(replay) {
     expect spring_on(frame) == moving(replay.shot()) and progress_on(frame) == ["", ""]
+    expect frame.text().contains("Vent 2   Strength 4 ")
     player.session.advance(30ms)
     frame = player.look_after("")
     shots += 1
