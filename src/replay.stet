@@ -29,7 +29,12 @@ pub fn Replay.new(take trail: Trail, index: Size) -> Replay {
 pub fn Replay.of_last(trail: Trail) -> Replay { Replay(trail, trail.pulses.size - 1) }
 
 pub fn Replay.pulse(self) -> Pulse { @trail.pulses[@index] }
-pub fn Replay.shot(self) -> read Shot { @shots[@at] }
+
+pub fn Replay.shot(self) -> read Shot {
+  claim result == shots_of(@trail.beds[@index], @trail.pulses[@index])[@at]
+
+  @shots[@at]
+}
 
 pub fn Replay.is_finished(self) -> Bool {
   @index == @trail.pulses.size - 1 and @at == @shots.size - 1
