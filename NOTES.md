@@ -13,6 +13,9 @@
 5. Every puzzle can be solved by its hidden pulses, and none starts out solved.
 6. A replay shows what really happened, and changes nothing.
 7. Undo gives me back exactly the bed that I had.
+8. Every number gives a puzzle, and always the same one, since it's my only way back to it.
+9. A puzzle's bed and pulses stay as I left them until the program ends.
+10. No two kinds of grain look alike, with or without color.
 
 ## Other rules
 - Among lifted grains of one weight, the lowest drops first.
@@ -25,4 +28,5 @@
 - A pulse under an empty column, or on a solved puzzle, is refused and isn't counted.
 - A hint only knows the hidden pulses, so it may say to undo pulses that lead to another solution.
 - A key pressed while a pulse is settling skips to the end, and then does what it usually does.
-- A puzzle stays as it was left until the program ends.
+- Opening a puzzle, or coming back to one, aims at its middle vent with a strength of 1.
+- If 200 tries made no puzzle for a number, it would get puzzle 2, or puzzle 3 in place of one with garnets. No such number is known.

@@ -35,18 +35,38 @@ Each puzzle is made by running hidden pulses, and their number is its par.
 
 ## What you can rely on
 
-**Proved,** for every bed and pulse:
+**Proved,** for every bed, pulse and puzzle number:
+
+*Pulses*
 - No grain is lost, added or recolored, however many pulses are sent or undone.
 - The same pulse on the same bed always settles the same way.
 - A grain above the vent rises if, and only if, the force left after those beneath it is enough for its weight. All other grains keep their column and their order.
+- The lifted grains drop heaviest first, and among equals lowest first. They land straight down, left and right in turn, and one that meets a bank or a full column slides back. The forecast lists the same grains and columns.
 - A pulse never lays a grain on a lighter one that rose with it, beyond the vent's neighbors, or above the rim.
-- Undoing a pulse gives back exactly the bed that was there before it.
-- Opening, playing, stepping and closing a replay don't change the game.
 
-**Checked each time a puzzle is made:** its hidden pulses solve it, and it isn't solved before the last of them. It's proved that every puzzle has passed this check.
+*Play*
+- Undo gives back exactly the game that there was before the last pulse, and starting over gives back the first bed.
+- A puzzle's bed and pulses are as they were left, whatever is played on other puzzles in between. One that's opened for the first time is its number's puzzle, with no pulses.
+- Aiming, hints, the rules and replays don't change the game.
+- A hint points to a hidden pulse, and to a bed of the player's that this pulse was run on.
+
+*Replays*
+- A replay's shot is always from the film of one of this game's played or hidden pulses, on the bed that it was sent on.
+- A film starts with the bed before its pulse, ends with the bed after it, and has every grain in every shot. Making one never hangs or panics.
+
+*Puzzles*
+- Every number gives a puzzle, without hanging or panicking. The proof assumes that there's enough memory, and stack for a search that goes five pulses deep.
+- A player who sends a puzzle's hidden pulses is never refused, and solves it with three stars. That rests on the check below.
+
+The proofs stop short of the terminal. They cover the actions that the keys call and the shots that the screen is given.
+
+**Checked each time a puzzle is made:** each of its hidden pulses has grains to lift, they solve it, and it isn't solved before the last of them. It's proved that every puzzle has passed this check.
 
 **Only tested:**
-- Which of the three columns each grain lands on, and the order of equal weights. These are compared with a plain model.
-- That every number gives a puzzle, and always the same one.
-- That a replay has every grain in every shot, and ends as the pulse did.
-- The forecast, hints, stars, keys and all that's drawn.
+- Which action each key calls. Generated moves are typed, and the screen is compared with a plain model of the game.
+- All that's drawn. Tests read the grains back from the screen by face and color, and check every screen of a replay, with its caption and the goal's ticks, against a plain telling of the pulse.
+- Where the grains are in the middle of a film, the order in which a replay shows its shots, and its pace.
+- What each kind of grain weighs, and that it has a face and a color of its own.
+- That a number keeps its puzzle from one version to the next. Three hundred numbers are pinned: the first 150, the last 50, and two runs between.
+- That a number gets a puzzle of its own, and not the spare for a maker that gives up, and how long that takes.
+- That following the hints solves a puzzle, and the stars for other solutions.
