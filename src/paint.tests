@@ -1,7 +1,7 @@
 import ./film { shots_of }
 import ./levels { max_width }
 import ./pulse { max_strength }
-import ./sight { moving, picture_on, spring_on, still }
+import ./sight { moving, picture_on, shown_in, spring_on, still }
 import ./sketch { bed_of }
 
 test "columns stand on their vents, between the banks" {
@@ -56,6 +56,14 @@ test "no two grains are close in color" {
   grain = each(Grain.all)
   expect Grain.all.filter(other => distance(grain, swatch(other).style.background) < 50 * 50)
     == [grain]
+}
+
+test "on a terminal with 16 colors, a garnet shows its face and isn't taken for shell" {
+  var frame = Frame.new((6, 1))
+  frame.put_row(0, 0, [swatch(:garnet), swatch(:shell)])
+  [garnet, shell] = shown_in(:ansi16, frame).runs()[0] else panic("there are two grains")
+  expect garnet.style.color != garnet.style.background
+  expect garnet.style.background != shell.style.background
 }
 
 // The web's ivory, pink, goldenrod, medium sea green, slate gray and crimson.

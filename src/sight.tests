@@ -1,9 +1,17 @@
 // Reads a frame as a player would. It knows a grain only by its swatch on the page of rules.
-import extra/tui { Frame, Style }
+import colors { ColorSupport }
+import extra/tui { Display, Frame, Modes, Pane, Style }
 import ./film { Shot }
 import ./grain { Grain }
 import ./paint { swatch }
 import ./pulse { Pulse }
+
+// Returns the frame as a terminal with only these colors shows it.
+pub fn shown_in(palette: ColorSupport, frame: Frame) -> Frame {
+  var display = Display.new(Modes { palette }), terminal = Pane.new(frame.columns, frame.rows, 0)
+  _ = terminal.push(display.draw(frame))
+  terminal.frame(0)
+}
 
 type Cell { char: Char, style: Style }
 
