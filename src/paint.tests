@@ -1,7 +1,8 @@
+import colors { ColorSupport }
 import ./film { shots_of }
 import ./levels { max_width }
 import ./pulse { max_strength }
-import ./sight { moving, picture_on, shown_in, spring_on, still }
+import ./sight { moving, palettes, picture_on, shown_in, spring_on, still }
 import ./sketch { bed_of }
 
 test "columns stand on their vents, between the banks" {
@@ -64,6 +65,19 @@ test "on a terminal with 16 colors, a garnet shows its face and isn't taken for 
   [garnet, shell] = shown_in(:ansi16, frame).runs()[0] else panic("there are two grains")
   expect garnet.style.color != garnet.style.background
   expect garnet.style.background != shell.style.background
+}
+
+fn shown_as(palette: ColorSupport, background: Color) -> Color {
+  var frame = Frame.new((1, 1))
+  frame.put(0, 0, "x", Style { background })
+  shown_in(palette, frame).runs()[0][0].style.background
+}
+
+test "on any terminal with colors, no other grain and no water has a grain's color" {
+  (palette, grain) = (each(palettes), each(Grain.all))
+  color = shown_as(palette, color_of(grain))
+  expect Grain.all.filter(other => shown_as(palette, color_of(other)) == color) == [grain]
+  for height in 0..water_rows { expect shown_as(palette, water_at(height)) != color }
 }
 
 // The web's ivory, pink, goldenrod, medium sea green, slate gray and crimson.

@@ -6,11 +6,21 @@ import ./grain { Grain }
 import ./paint { swatch }
 import ./pulse { Pulse }
 
+pub const palettes: List<ColorSupport> = [:ansi16, :ansi256, :true_color]
+
 // Returns the frame as a terminal with only these colors shows it.
 pub fn shown_in(palette: ColorSupport, frame: Frame) -> Frame {
   var display = Display.new(Modes { palette }), terminal = Pane.new(frame.columns, frame.rows, 0)
   _ = terminal.push(display.draw(frame))
   terminal.frame(0)
+}
+
+// Returns the text that's the same color as what's behind it.
+pub fn invisible_on(frame: Frame) -> List<Text> {
+  frame.runs().flat_map(runs => runs.filter_map(run => {
+    is_hidden = run.style.color == run.style.background and run.style.color is not :usual
+    if is_hidden and not run.text.is_blank() { run.text } else { none }
+  }))
 }
 
 type Cell { char: Char, style: Style }

@@ -1,7 +1,7 @@
 // A Session runs the view with no terminal.
 import ./grain { Grain }
 import ./levels { puzzle_at }
-import ./sight { aimed, moving, picture_on, spring_on, still }
+import ./sight { aimed, invisible_on, moving, palettes, picture_on, shown_in, spring_on, still }
 import ./sketch { bed_of }
 
 const up = "\x1b[A"
@@ -174,6 +174,20 @@ test "the rules give each grain's face and weight" {
   expect rules.contains("Weight 1:   •  chalk    ○  shell")
   expect rules.contains("Weight 2:  • • amber   ○ ○ jade")
   expect rules.contains("Weight 3:  ••• slate   ◆◆◆ garnet")
+}
+
+test "on any terminal with colors, all that's drawn can be seen" {
+  palette = each(palettes)
+
+  // Between them, these two have both kinds of goal and every kind of grain.
+  var player = Player(each(2, 3))
+  for keys in ["", "?", escape, "h ", escape, "h ", escape, "s"] {
+    expect invisible_on(shown_in(palette, player.look_after(keys))) == []
+  }
+
+  while player.app.mode is :replaying(replay, _) and not replay.is_finished() {
+    expect invisible_on(shown_in(palette, player.look_after(right))) == []
+  }
 }
 
 const all_keys: List<Text> = [
