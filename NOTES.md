@@ -15,7 +15,7 @@
 7. Undo gives me back exactly the bed that I had.
 8. Every number gives a puzzle, and always the same one, since it's my only way back to it.
 9. A puzzle's bed and pulses stay as I left them until the program ends.
-10. No two kinds of grain look alike, with or without color.
+10. No two kinds of grain look alike, with or without color, however few colors the terminal has.
 
 ## Other rules
 - Among lifted grains of one weight, the lowest drops first.

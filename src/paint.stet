@@ -20,9 +20,11 @@ const floor_row = water_rows + 1
 const rock: Color = :rgb(84, 72, 62)
 const foam: Color = :rgb(150, 225, 240)
 
+// A terminal with 16 colors shows the nearest hue, however faint. There these are white, magenta,
+// yellow, green, blue and red, and the water is cyan.
 table color_of(grain: Grain) -> Color {
-  :chalk  => :rgb(240, 234, 214)
-  :shell  => :rgb(232, 184, 200)
+  :chalk  => :rgb(240, 236, 224)
+  :shell  => :rgb(232, 184, 216)
   :amber  => :rgb(226, 162, 60)
   :jade   => :rgb(96, 178, 128)
   :slate  => :rgb(116, 124, 156)
@@ -40,7 +42,7 @@ table face_of(grain: Grain) -> Str {
 }
 
 fn style_of(grain: Grain) -> Style {
-  ink: Color = if grain is :garnet { :rgb(255, 220, 226) } else { :rgb(36, 34, 44) }
+  ink: Color = if grain is :slate | :garnet { :rgb(250, 248, 248) } else { :rgb(36, 34, 44) }
   Style { color: ink, background: color_of(grain) }
 }
 
@@ -57,7 +59,7 @@ fn row_at(height: Int) -> Int { water_rows - height }
 fn middle_of(column: Int) -> Int { (column + 1) * column_cells + column_cells / 2 }
 
 // The water darkens with depth.
-fn water_at(height: Int) -> Color { :rgb(8, u8(30 + 3 * height), u8(52 + 4 * height)) }
+fn water_at(height: Int) -> Color { :rgb(8, u8(36 + 3 * height), u8(52 + 4 * height)) }
 
 pub fn spring(edit frame: Frame, bed: Bed) {
   basin(edit frame, bed.width())
