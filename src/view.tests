@@ -99,6 +99,14 @@ test "a terminal of any size shows the game or asks for room" (columns: u8, rows
   if 10 <= columns < 80 and rows >= 2 { expect screen.contains("Enlarge") }
 }
 
+test "Enter sends no pulse while the terminal is too small to show it" {
+  var player = Player()
+  player.session.resize((79, 24))
+  expect player.press("\r\r").contains("Enlarge")
+  player.session.resize((80, 24))
+  expect player.press("").contains("Pulses 0")
+}
+
 test "keys do the same whether or not the player waits for the grains" {
   var patient = Player(2), hasty = Player(2)
   for key in "2 4 u 1 n p ".chars {
