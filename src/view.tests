@@ -227,6 +227,34 @@ test "any keys at any time leave a whole screen" (steps: [(u8, Bool); 30]) {
   }
 }
 
+type TooSmall = (u8, u8) where it.0 < 80 or it.1 < 24
+
+test "nothing changes while the game can't be seen" (size: TooSmall, choices: [u8; 8]) {
+  // The player is aiming, watching a pulse, in a replay of either kind, or reading the rules.
+  for opening in ["h h", "h ", "h r", "s", "?"] {
+    var player = Player(2)
+    screen = player.press(opening)
+    before = copy player.app
+    player.session.resize((Int(size.0), Int(size.1)))
+    for choice in choices {
+      _ = player.press(all_keys[choice % all_keys.size])
+      player.session.advance(1s)
+      _ = player.press("")
+      expect player.app == before
+    }
+
+    player.session.resize((80, 24))
+    expect player.press("") == screen
+  }
+}
+
+test "q quits on a terminal of any size" (columns: u8, rows: u8) {
+  var player = Player()
+  player.session.resize((Int(columns), Int(rows)))
+  _ = player.press("q")
+  expect player.session.has_quit()
+}
+
 // What a replay ought to say of a pulse, and the bed that this story leaves. It shares no code with
 // the game or the film.
 fn story(columns: [List<Grain>], pulse: Pulse) -> (List<Text>, List<List<Grain>>) {
