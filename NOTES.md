@@ -28,5 +28,6 @@
 - A pulse under an empty column, or on a solved puzzle, is refused and isn't counted.
 - A hint only knows the hidden pulses, so it may say to undo pulses that lead to another solution.
 - A key pressed while a pulse is settling skips to the end, and then does what it usually does.
+- While the terminal is too small, the game waits: nothing moves, and the only key that works is q.
 - Opening a puzzle, or coming back to one, aims at its middle vent with a strength of 1.
 - If 200 tries made no puzzle for a number, it would get puzzle 2, or puzzle 3 in place of one with garnets. No such number is known.

@@ -17,31 +17,8 @@ const screen_columns = 80
 const screen_rows = 24
 
 pub fn show(edit app: App) {
-  ui.intercept_keys(_ => {
-    app.dismiss()
-    false
-  })
-
-  // The timer is named after the pace, so that a slower shot gets its full time.
-  if app.pace() is some(pace) and ui.every("shot {pace}", pace) { app.tick() }
-  centered(() => match app.mode {
-    :aiming => play_screen(app)
-    :settling(replay) => settling_screen(app, replay)
-    :replaying(replay, source) => replay_screen(app, replay, source)
-    :reading_rules => rules_screen(app)
-  })
-
-  match app.mode {
-    :aiming | :settling(_) => play_keys(edit app)
-    :replaying(_, _) => replay_keys(edit app)
-    :reading_rules => rules_keys(edit app)
-  }
-
-  if ui.is_pressed(:char('q')) { ui.quit() }
-}
-
-fn centered(screen: fn()) {
   ui.with_size((columns, rows) => {
+    // The game waits until it can be seen, so its keys and its timer are left out too.
     if columns < screen_columns or rows < screen_rows {
       return ui.text(
         "Enlarge the terminal to {screen_columns} by {screen_rows}, or press q to quit."
@@ -49,8 +26,32 @@ fn centered(screen: fn()) {
     }
 
     margins = (Size((columns - screen_columns) / 2 + 1), Size((rows - screen_rows) / 2))
-    ui.column(padding: margins, () => screen())
+    ui.column(padding: margins, () => show_game(edit app))
   })
+
+  if ui.is_pressed(:char('q')) { ui.quit() }
+}
+
+fn show_game(edit app: App) {
+  ui.intercept_keys(_ => {
+    app.dismiss()
+    false
+  })
+
+  // The timer is named after the pace, so that a slower shot gets its full time.
+  if app.pace() is some(pace) and ui.every("shot {pace}", pace) { app.tick() }
+  match app.mode {
+    :aiming => play_screen(app)
+    :settling(replay) => settling_screen(app, replay)
+    :replaying(replay, source) => replay_screen(app, replay, source)
+    :reading_rules => rules_screen(app)
+  }
+
+  match app.mode {
+    :aiming | :settling(_) => play_keys(edit app)
+    :replaying(_, _) => replay_keys(edit app)
+    :reading_rules => rules_keys(edit app)
+  }
 }
 
 fn play_screen(app: App) {
