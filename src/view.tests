@@ -155,6 +155,15 @@ test "a replay is slow, and lingers on each grain that it weighs" {
   }
 }
 
+test "a pulse that's chosen in a replay starts slowly too" {
+  var player = Player(2)
+  _ = player.press("s")
+  player.session.advance(850ms)
+  expect player.press(down).contains("Hidden pulse 2 of 2")
+  player.session.advance(100ms)
+  expect player.press("").contains("The vent opens.")
+}
+
 test "a hint aims the next hidden pulse, or says how many to undo" {
   var player = Player()
   expect player.press("2{up}  h").contains("Undo 2 to rejoin")
