@@ -1,4 +1,5 @@
 // A Session runs the view with no terminal.
+import ./film { Shot }
 import ./grain { Grain }
 import ./levels { puzzle_at }
 import ./sight { aimed, invisible_on, moving, palettes, picture_on, shown_in, spring_on, still }
@@ -162,6 +163,33 @@ test "a pulse that's chosen in a replay starts slowly too" {
   expect player.press(down).contains("Hidden pulse 2 of 2")
   player.session.advance(100ms)
   expect player.press("").contains("The vent opens.")
+}
+
+// Which pulse is on show, and which shot of it.
+fn Player.on_show(self) -> (Size, Shot) {
+  :replaying(replay, _) = @app.mode else panic("the replay has closed")
+  (replay.index, replay.shot())
+}
+
+const replay_controls: List<Text> = [up, down, left, right, " ", "r"]
+
+test "a playing shot gets exactly its time, whatever key led to it" (steps: [(u8, u8); 8]) {
+  var player = Player(2), watched = 0ms
+  _ = player.press("s")
+  for (waits, choice) in steps {
+    for _ in 0..waits % 12 {
+      (before, pace) = (player.on_show(), player.app.pace())
+      player.session.advance(100ms)
+      _ = player.press("")
+      watched += 100ms
+      expect (player.on_show() != before) == (pace == watched)
+      if player.on_show() != before { watched = 0ms }
+    }
+
+    (before, pace) = (player.on_show(), player.app.pace())
+    _ = player.press(replay_controls[choice % replay_controls.size])
+    if player.on_show() != before or pace is none { watched = 0ms }
+  }
 }
 
 test "a hint aims the next hidden pulse, or says how many to undo" {
