@@ -4,13 +4,13 @@ import ./film { Shot, shots_of }
 import ./pulse { Pulse }
 import ./trail { Trail }
 
-// `index` says which pulse is on show, and `shots` is its film.
+// `index` says which pulse is on show, `shots` is its film, and `at` says which shot of that.
 pub type Replay {
   pub readonly trail: Trail,
   pub readonly index: Size,
   pub readonly is_paused: Bool = false,
   shots: Frozen<List<Shot>>,
-  at: Size = 0,
+  pub readonly at: Size = 0,
 }
   // The shot on show is from the film of that pulse, on the bed that it was really sent on.
   claim @index < @trail.pulses.size and @at < @shots.size

@@ -38,8 +38,7 @@ fn show_game(edit app: App) {
     false
   })
 
-  // The timer is named after the pace, so that a slower shot gets its full time.
-  if app.pace() is some(pace) and ui.every("shot {pace}", pace) { app.tick() }
+  if is_shot_over(app) { app.tick() }
   match app.mode {
     :aiming => play_screen(app)
     :settling(replay) => settling_screen(app, replay)
@@ -52,6 +51,13 @@ fn show_game(edit app: App) {
     :replaying(_, _) => replay_keys(edit app)
     :reading_rules => rules_keys(edit app)
   }
+}
+
+// Each shot has a timer of its own, so it gets its full time however it came to be on show.
+fn is_shot_over(app: App) -> Bool {
+  app.mode is :settling(replay) | :replaying(replay, _)
+    and app.pace() is some(pace)
+    and ui.after("pulse {replay.index} shot {replay.at}", pace)
 }
 
 fn play_screen(app: App) {
