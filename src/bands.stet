@@ -43,9 +43,7 @@ fn draft(title: Str, picture: Bed, count: Size, edit rng: Rng) -> Puzzle? {
   var bed = picture, pulses = List<Pulse>()
   for _ in 0..count {
     steps = steps_back(bed, edit rng)
-
-    // A pulse that lifts more mixes more, and is better to watch.
-    chosen = try rng.weighted(steps.map(step => F64(step.lifted).powi(4)))
+    chosen = try choose(steps, edit rng)
     pulses.insert(0, steps[chosen].pulse)
     bed = steps[chosen].before
   }
@@ -54,6 +52,22 @@ fn draft(title: Str, picture: Bed, count: Size, edit rng: Rng) -> Puzzle? {
 }
 
 type StepBack { before: Bed, pulse: Pulse, lifted: Size }
+
+// Picks a step's position, or none if there are no steps. A pulse that lifts more mixes more, and
+// is better to watch, so it's likelier.
+fn choose(steps: [StepBack], edit rng: Rng) -> Size? {
+  claim if result is some(at) { at < steps.size }
+
+  if steps.is_empty() { return none }
+  odds = steps.map(step => F64(step.lifted).powi(4))
+  var left = rng.float() * odds.sum()
+  for at, share in odds[..odds.size - 1] {
+    if left < share { return at }
+    left -= share
+  }
+
+  steps.size - 1
+}
 
 fn steps_back(bed: Bed, edit rng: Rng) -> List<StepBack> {
   var steps = List<StepBack>()

@@ -49,7 +49,7 @@ fn bury(recipe: Recipe, edit rng: Rng) -> Bed {
     List.filled_by(recipe.depth, _ => sands[rng.below(sands.size)])
   })
 
-  first = rng.between(0, recipe.width - recipe.garnets)
+  first = rng.below(recipe.width - recipe.garnets + 1)
   for column in first..first + recipe.garnets {
     invariant every grains in columns { grains.size == recipe.depth }
 
