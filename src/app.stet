@@ -116,6 +116,11 @@ pub fn App.resume(edit self) {
 // A vent or a strength that doesn't exist is ignored.
 pub fn App.aim_at(edit self, vent: Int, strength: Int) {
   claim @game == old @game
+  claim if 0 <= vent < @game.bed().width() and 1 <= strength <= 5 {
+    @aim.vent == vent and @aim.strength == strength
+  } else {
+    @aim == old @aim
+  }
 
   if 0 <= vent < @game.bed().width() and Strength.of(strength) is some(valid) {
     @aim = Pulse { vent, strength: valid }
@@ -169,6 +174,10 @@ pub fn undo_restores(app: App) -> Bool {
 // Aims the next hidden pulse, or says how far back the player left their trail.
 pub fn App.give_hint(edit self) {
   claim @game == old @game
+  claim if not @game.is_solved() {
+    @notice == :hint(@game.hint())
+      and @aim == if @game.hint().undos == 0 { @game.hint().pulse } else { old @aim }
+  }
 
   if @game.is_solved() {
     @notice = :refused(:solved)

@@ -66,6 +66,11 @@ pub fn Game.hint(self) -> Hint {
       and @puzzle.hidden.pulses[step] == result.pulse
   }
 
+  // It never takes back more than it has to.
+  claim every later in @played.beds.size - result.undos..@played.beds.size {
+    every step in 0..@puzzle.hidden.pulses.size { @puzzle.hidden.beds[step] != @played.beds[later] }
+  }
+
   hidden = @puzzle.hidden
   for at, bed in reverse @played.beds {
     if hidden.beds[..hidden.pulses.size].find_last_where(known => known == bed) is some(step) {
