@@ -87,6 +87,11 @@ pub fn App.tick(edit self) {
 // The player's replay opens at their latest pulse, and that of the hidden pulses at the first.
 pub fn App.open_replay(edit self, source: Source) {
   claim @game == old @game
+  claim match source {
+    :played => @game.played.pulses.is_empty()
+      or (@mode is :replaying(replay, :played) and replay.index == @game.played.pulses.size - 1)
+    :hidden => @mode is :replaying(replay, :hidden) and replay.index == 0
+  }
 
   match source {
     :played if @game.played.pulses.is_empty() => @notice = :nothing_to_replay
@@ -133,6 +138,8 @@ pub fn App.fire(edit self) {
   } else {
     @game.played.pulses == old @game.played.pulses + [old @aim]
       and @game.bed() == (old @game).bed().after(old @aim)
+      and @mode is :settling(replay)
+      and replay.index == (old @game).played.pulses.size
   }
 
   @game.fire(@aim) catch refusal {

@@ -49,6 +49,10 @@ pub fn shots_of(bed: Bed, pulse: Pulse) -> List<Shot> {
     and last.resting == bed.after(pulse).columns
     and last.cloud.is_empty()
 
+  // Nothing floats in either of those, and the whole film is of this pulse's vent.
+  claim result[0].gap == 0 and result[result.size - 1].gap == 0
+  claim every shot in result { shot.vent == pulse.vent }
+
   // Every grain is in every shot, either at rest or in the water.
   claim every shot in result {
     every kind: Grain { shot.count(kind) == bed.count(kind) }
@@ -67,6 +71,7 @@ pub fn shots_of(bed: Bed, pulse: Pulse) -> List<Shot> {
   prove camera.scene.lifted() == cloud
   for turn in 0..camera.scene.cloud.size {
     invariant camera.scene.vent == pulse.vent and camera.bed == bed
+    invariant camera.scene.gap == 0 and camera.shots[0].gap == 0
     invariant camera.shots.first() is some(first)
       and first.resting == bed.columns
       and first.cloud.is_empty()
@@ -103,6 +108,7 @@ type Camera { bed: Bed, scene: Shot, shots: List<Shot> = [] }
     every kind: Grain { shot.count(kind) == @bed.count(kind) }
   }
 
+  claim every shot in @shots { shot.vent == @scene.vent }
   claim every method { @bed == old @bed and @scene.vent == old @scene.vent }
   claim every method { (old @shots).is_prefix_of(@shots) }
 
@@ -114,12 +120,14 @@ fn Camera.snap(edit self, phase: Phase) {
 
 fn Camera.loosen(edit self, pulse: Pulse) {
   proved require @scene.resting == @bed.columns
+    and @scene.gap == 0
     and @scene.cloud.is_empty()
     and pulse.vent < @bed.width()
 
   claim @scene.resting == @bed.columns.with_item_at(pulse.vent, @bed.unlifted(pulse, pulse.vent))
   claim drop_order(@scene.lifted()) == @bed.cloud(pulse)
   claim every mote in @scene.cloud { 0 <= mote.height < rim }
+  claim 0 <= @scene.gap <= @scene.cloud.size
 
   var force_left: Int = pulse.force()
   for height in 0..pulse.lift(@scene.resting[pulse.vent]) {
@@ -143,12 +151,15 @@ fn Camera.loosen(edit self, pulse: Pulse) {
 // The cloud rises until its top clears the rim, while the rest of the column sinks to the floor.
 fn Camera.rise(edit self) {
   proved require every mote in @scene.cloud { 0 <= mote.height < rim }
+  proved require 0 <= @scene.gap <= @scene.cloud.size
 
+  claim @scene.gap == 0
   claim @scene.resting == old @scene.resting and @scene.lifted() == (old @scene).lifted()
 
   top = @scene.cloud.last()?.height else return
   for step in 0..max(rim - top, @scene.gap) {
     invariant every mote in @scene.cloud { mote.height < rim + min(step, rim) }
+    invariant @scene.gap == max(old @scene.gap - step, 0)
 
     if step < rim - top {
       for edit mote in @scene.cloud { mote.height += 1 }
