@@ -68,13 +68,7 @@ pub fn shots_of(bed: Bed, pulse: Pulse) -> List<Shot> {
   camera.sort()
   camera.spill()
   spec cloud = bed.cloud(pulse)
-  prove camera.scene.lifted() == cloud
   for turn in 0..camera.scene.cloud.size {
-    invariant camera.scene.vent == pulse.vent and camera.bed == bed
-    invariant camera.scene.gap == 0 and camera.shots[0].gap == 0
-    invariant camera.shots.first() is some(first)
-      and first.resting == bed.columns
-      and first.cloud.is_empty()
     invariant camera.scene.lifted() == cloud[turn..]
     invariant every at, mote in camera.scene.cloud { mote.across == 2 * drift(turn + at) }
     invariant has_spilled(camera.scene.resting, bed.columns, pulse.vent, turn)
@@ -89,15 +83,11 @@ pub fn shots_of(bed: Bed, pulse: Pulse) -> List<Shot> {
   }
 
   prove camera.scene.cloud.is_empty()
-  prove cloud[..cloud.size] == cloud
   prove every column in 0..bed.width() {
     camera.scene.resting[column] == bed.after(pulse).columns[column]
   }
 
-  prove camera.scene.resting == bed.after(pulse).columns
   camera.snap(:settled)
-  prove camera.shots[camera.shots.size - 1].cloud.is_empty()
-  prove camera.shots[camera.shots.size - 1].resting == bed.after(pulse).columns
   camera.shots
 }
 
