@@ -47,11 +47,12 @@ Each puzzle is made by running hidden pulses, and their number is its par.
 *Play*
 - Undo gives back exactly the game that there was before the last pulse, and starting over gives back the first bed.
 - A puzzle's bed and pulses are as they were left, whatever is played on other puzzles in between. One that's opened for the first time is its number's puzzle, with no pulses.
-- Aiming, hints, the rules and replays don't change the game.
-- A hint points to a hidden pulse, and to a bed of the player's that this pulse was run on.
+- Any vent and strength can be aimed. Aiming, hints, the rules and replays don't change the game.
+- A hint says how few pulses to undo to reach a bed that a hidden pulse was run on. If that's none, it aims that pulse.
 
 *Replays*
 - A replay's shot is always from the film of one of this game's played or hidden pulses, on the bed that it was sent on.
+- Sending a pulse shows that pulse. Your replay opens at your latest, and that of the hidden pulses at the first.
 - A film starts with the bed before its pulse, ends with the bed after it, and has every grain in every shot. Making one never hangs or panics.
 
 *Puzzles*
@@ -65,8 +66,9 @@ The proofs stop short of the terminal. They cover the actions that the keys call
 **Only tested:**
 - Which action each key calls. Generated moves are typed, and the screen is compared with a plain model of the game.
 - All that's drawn. Tests read the grains back from the screen by face and color, and check every screen of a replay, with its caption and the goal's ticks, against a plain telling of the pulse.
-- Where the grains are in the middle of a film, the order in which a replay shows its shots, and its pace.
-- What each kind of grain weighs, and that it has a face and a color of its own.
+- That the game waits while the terminal is too small.
+- Where the grains are in the middle of a film, the order in which a replay shows its shots, where its keys lead, and its pace.
+- What each kind of grain weighs, and that it has a face and a color of its own, with 16 colors, 256 or more.
 - That a number keeps its puzzle from one version to the next. Three hundred numbers are pinned: the first 150, the last 50, and two runs between.
-- That a number gets a puzzle of its own, and not the spare for a maker that gives up, and how long that takes.
+- That a number doesn't get the spare puzzle for a maker that gives up, and how long making one takes. Two numbers can still come to the same bed and goal by chance.
 - That following the hints solves a puzzle, and the stars for other solutions.
