@@ -1,10 +1,6 @@
 # Notes
 
 ## Open questions
-- The force is spent from the bottom of a column up, so it's the lowest grains that rise. The spec doesn't say what becomes of those above them. Here the rising grains pass through them, and they sink to the floor in their old order.
-- The spec gives three weights, and doesn't say what a garnet weighs. Here it's heavy.
-- The spec doesn't ask for progress to be kept, so nothing is saved.
-- Should par be the fewest pulses possible? Here it's the number of hidden pulses. Puzzle 17 has a par of 7 and can be solved in 4, and in about one puzzle in a hundred, such as 43, some hidden pulses go round in a circle. Making those puzzles differently would break rule 8.
 - Should a hint find the player's own way to the goal? Here it only knows the hidden pulses, so it can say to undo three when one more would win.
 - Should starting over ask first, or be undone by u? Here x drops a puzzle's pulses for good, even once it's solved.
 
@@ -21,15 +17,19 @@
 10. No two kinds of grain look alike, with or without color, however few colors the terminal has.
 
 ## Other rules
+- Rising grains pass through those that stay, which sink to the floor in their old order.
+- A garnet is heavy.
 - Among lifted grains of one weight, the lowest drops first.
 - A column holds ten grains. A grain that spills against a full column or a bank slides back to the vent's column, and has still used its turn.
 - A picture is matched by color, and not just by weight.
 - Every third puzzle has garnets, from one to three of them. All have to be on top of their columns at once.
 - Puzzles grow to seven columns, and to a par of eight for pictures and five for garnets. None is locked.
+- Par is the number of hidden pulses, even where some of them go round in a circle, as in puzzle 43.
 - There's no limit on pulses. Par or better earns three stars, up to two over earns two, and any other solution one.
 - Undo, hints and watching the hidden pulses cost nothing.
 - A pulse under an empty column, or on a solved puzzle, is refused and isn't counted.
 - A key pressed while a pulse is settling skips to the end, and then does what it usually does.
 - While the terminal is too small, the game waits: nothing moves, and the only key that works is q.
 - Opening a puzzle, or coming back to one, aims at its middle vent with a strength of 1.
+- Nothing is saved between runs, for now.
 - If 200 tries made no puzzle for a number, it would get puzzle 2, or puzzle 3 in place of one with garnets. No such number is known.

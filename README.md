@@ -20,7 +20,7 @@ Choose a vent and a strength from 1 to 5. Each step of strength is a force of 3.
 force left after the grains beneath it is enough for its weight, and the others sink to the floor.
 The lifted grains drop heaviest first, taking turns: straight down, one column left, one column right.
 
-Each puzzle is made by running hidden pulses, and their number is its par.
+Each puzzle is made by running hidden pulses, and their number is its par. Par can sometimes be beaten.
 
 | Key | What it does |
 |-|-|
