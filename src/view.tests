@@ -204,6 +204,61 @@ test "pulses that bring the bed back to where it was needn't be undone" {
   expect player.press("2  h").contains("That's the next hidden pulse.")
 }
 
+// Sends pulses that are written as in "3/2 7/3": the vent as on the screen, and then the strength.
+fn Player.send(edit self, pulses: Str) {
+  for word in pulses.words() {
+    [some(vent), some(strength)] = word.split('/').map(part => part.to_int()) else panic("no pulse")
+    _ = @press(keys_to_send(Pulse { vent: vent - 1, strength }))
+  }
+}
+
+test "a hint sees a win that's off the hidden pulses' trail" {
+  var player = Player(17)
+  player.send("3/2 7/3 5/5")
+  screen = player.press("h")
+  expect screen.contains("You can finish in 1 pulse. Press Space to send this one.")
+  expect screen.contains("Vent 2   Strength 5") and screen.contains("Pulses 3 ")
+  expect player.press(" {escape}").contains("★ ★ ★  Solved in 4 pulses!")
+}
+
+test "a hint takes the lowest strength that wins" {
+  var player = Player(6)
+  player.send("3/3 2/4")
+  expect player.press("h").contains("Vent 2   Strength 2")
+}
+
+// Presses h, checks what it aims and says, and sends that pulse.
+fn Player.follow_hint(edit self, vent: Int, strength: Int, words: Str) {
+  screen = @press("h")
+  expect screen.contains("Vent {vent}   Strength {strength}") and screen.contains(words)
+  _ = @press(" ")
+}
+
+test "hints count down to a finish" {
+  var player = Player()
+  player.send("2/2")
+  player.follow_hint(2, 4, "You can finish in 3 pulses.")
+  player.follow_hint(1, 1, "You can finish in 2 pulses.")
+  player.follow_hint(3, 1, "You can finish in 1 pulse.")
+  expect player.press(escape).contains("★ ☆ ☆  Solved in 4 pulses!")
+}
+
+test "hints follow the hidden pulses only until a finish is near" {
+  var player = Player(17)
+  player.send("2/1")
+  expect player.press("h").contains("The hidden pulses went another way. Undo 1 to rejoin them.")
+  _ = player.press("u")
+  for (vent, strength) in [(7, 1), (7, 1), (3, 2)] {
+    player.follow_hint(vent, strength, "That's the next hidden pulse. Press Space to send it.")
+  }
+
+  player.follow_hint(2, 5, "You can finish in 3 pulses.")
+  player.follow_hint(7, 3, "You can finish in 2 pulses.")
+  player.follow_hint(5, 5, "You can finish in 1 pulse.")
+  expect player.press(escape).contains("Solved in 6 pulses!")
+  expect player.press("s").contains("Hidden pulse 1 of 7")
+}
+
 test "the rules fit on the screen" {
   var player = Player()
   expect player.press("").contains("Press ? for the rules.")
