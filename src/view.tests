@@ -259,6 +259,54 @@ test "hints follow the hidden pulses only until a finish is near" {
   expect player.press("s").contains("Hidden pulse 1 of 7")
 }
 
+// Tries every run of up to three pulses, the shortest first and then in the order of a dictionary,
+// and returns the first that wins.
+fn plain_finish(goal: Goal, start: Bed) -> List<Pulse>? {
+  var reached = Map.of_pairs([(copy start.columns, List<Pulse>())])
+  for _ in 0..3 {
+    var next = Map<List<List<Grain>>, List<Pulse>>()
+    for columns, sent in reached {
+      bed = Bed(columns)
+      for choice in 0..5 * columns.size {
+        pulse = Pulse { vent: choice / 5, strength: choice % 5 + 1 }
+        after = bed.after(pulse)
+        if goal.is_met(after) { return sent + [pulse] }
+        if sent.size < 2 and not next.has(after.columns) { next[after.columns] = sent + [pulse] }
+      }
+    }
+
+    reached = next
+  }
+
+  none
+}
+
+type Few = Int where 0 <= it <= 3
+
+test "a hint gives any near finish" (level: EarlyLevel, to_go: Few, strays: [Pulse?; 2]) {
+  var player = Player(level)
+  hidden = copy player.app.game.puzzle.hidden
+  for pulse in hidden.pulses[..max(hidden.pulses.size - 1 - to_go, 0)] {
+    player.app.aim_at(pulse.vent, pulse.strength)
+    player.app.fire()
+  }
+
+  for pulse in strays.filter_map(stray => stray) {
+    player.app.aim_at(pulse.vent % hidden.start().width(), pulse.strength)
+    player.app.fire()
+  }
+
+  screen = player.press("h")
+  game = player.app.game
+  if game.is_solved() {
+    expect screen.contains("The spring is at rest.")
+  } else if plain_finish(game.puzzle.goal, game.bed()) is some(pulses) {
+    expect screen.contains("You can finish in {pulses.size} pulse") and player.app.aim == pulses[0]
+  } else {
+    expect screen.contains("hidden pulse")
+  }
+}
+
 test "the rules fit on the screen" {
   var player = Player()
   expect player.press("").contains("Press ? for the rules.")
