@@ -1,7 +1,6 @@
 # Notes
 
 ## Open questions
-- Should a hint find the player's own way to the goal? Here it only knows the hidden pulses, so it can say to undo three when one more would win.
 - Should starting over ask first, or be undone by u? Here x drops a puzzle's pulses for good, even once it's solved.
 
 ## Rules that must always hold
@@ -15,6 +14,8 @@
 8. Every number gives a puzzle, and always the same one, since it's my only way back to it.
 9. A puzzle's bed and pulses stay as I left them until the program ends.
 10. No two kinds of grain look alike, with or without color, however few colors the terminal has.
+11. When a hint says that I can finish in N pulses, following the hints solves the puzzle in exactly N, and no fewer would do.
+12. Following the hints from any bed that I can reach solves the puzzle.
 
 ## Other rules
 - Rising grains pass through those that stay, which sink to the floor in their old order.
@@ -26,6 +27,7 @@
 - Puzzles grow to seven columns, and to a par of eight for pictures and five for garnets. None is locked.
 - Par is the number of hidden pulses, even where some of them go round in a circle, as in puzzle 43.
 - There's no limit on pulses. Par or better earns three stars, up to two over earns two, and any other solution one.
+- If several pulses begin a shortest finish, a hint takes the leftmost vent, and then the lowest strength.
 - Undo, hints and watching the hidden pulses cost nothing.
 - A pulse under an empty column, or on a solved puzzle, is refused and isn't counted.
 - A key pressed while a pulse is settling skips to the end, and then does what it usually does.

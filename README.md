@@ -22,6 +22,9 @@ The lifted grains drop heaviest first, taking turns: straight down, one column l
 
 Each puzzle is made by running hidden pulses, and their number is its par. Par can sometimes be beaten.
 
+If your bed can be solved in three pulses or fewer, a hint aims the first pulse of a shortest solution.
+It looks no further than three. Otherwise it aims the next hidden pulse, or says how many to undo to rejoin them.
+
 | Key | What it does |
 |-|-|
 | ← → or a digit | Choose a vent |
@@ -48,7 +51,7 @@ Each puzzle is made by running hidden pulses, and their number is its par. Par c
 - Undo gives back exactly the game that there was before the last pulse, and starting over gives back the first bed.
 - A puzzle's bed and pulses are as they were left, whatever is played on other puzzles in between. One that's opened for the first time is its number's puzzle, with no pulses.
 - Any vent and strength can be aimed. Aiming, hints, the rules and replays don't change the game.
-- A hint says how few pulses to undo to reach a bed that a hidden pulse was run on. If that's none, it aims that pulse.
+- Unless it has found a near finish, a hint says how few pulses to undo to reach a bed that a hidden pulse was run on. If that's none, it aims that pulse.
 
 *Replays*
 - A replay's shot is always from the film of one of this game's played or hidden pulses, on the bed that it was sent on.

@@ -178,12 +178,11 @@ pub fn undo_restores(app: App) -> Bool {
   tried.game == app.game
 }
 
-// Aims the next hidden pulse, or says how far back the player left their trail.
+// Aims the pulse to send next, or says how many to undo.
 pub fn App.give_hint(edit self) {
   claim @game == old @game
   claim if not @game.is_solved() {
-    @notice == :hint(@game.hint())
-      and @aim == if @game.hint().undos == 0 { @game.hint().pulse } else { old @aim }
+    @notice == :hint(@game.hint()) and @aim == (@game.hint().pulse() else old @aim)
   }
 
   if @game.is_solved() {
@@ -192,7 +191,7 @@ pub fn App.give_hint(edit self) {
   }
 
   hint = @game.hint()
-  if hint.undos == 0 { @aim_at(hint.pulse.vent, hint.pulse.strength) }
+  if hint.pulse() is some(pulse) { @aim_at(pulse.vent, pulse.strength) }
   @notice = :hint(hint)
 }
 

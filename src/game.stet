@@ -1,5 +1,6 @@
 // One attempt at one puzzle.
 import ./bed { Bed }
+import ./finish { Finish, near_finish }
 import ./pulse { Pulse }
 import ./puzzle { Puzzle }
 import ./trail { Trail }
@@ -54,11 +55,33 @@ pub fn Game.restart(edit self) {
   @played = Trail(@puzzle.hidden.start())
 }
 
-// What to do next: take back `undos` pulses, and then send this one.
-pub data Hint { undos: Size, pulse: Pulse }
+pub type Hint = finish(Finish) | next_hidden(Pulse) | undo(Size)
+
+// The pulse that it says to send, if there is one.
+pub fn Hint.pulse(self) -> Pulse? {
+  match self {
+    :finish(finish) => finish.first
+    :next_hidden(pulse) => pulse
+    :undo(_) => none
+  }
+}
+
+// A near finish comes first, even on the trail of the hidden pulses.
+pub fn Game.hint(self) -> Hint {
+  require not @is_solved()
+
+  claim never panics except ["deep recursion"]
+
+  if near_finish(@puzzle.goal, @bed()) is some(finish) { return :finish(finish) }
+  way = @way_back()
+  if way.undos == 0 { :next_hidden(way.pulse) } else { :undo(way.undos) }
+}
+
+// How to rejoin the hidden pulses: take back `undos` pulses, and then send this one.
+data WayBack { undos: Size, pulse: Pulse }
 
 // Leads back to the latest of the player's beds that a hidden pulse was run on.
-pub fn Game.hint(self) -> Hint {
+fn Game.way_back(self) -> WayBack {
   claim never panics
   claim result.undos <= @played.pulses.size
   claim any step in 0..@puzzle.hidden.pulses.size {
@@ -74,7 +97,7 @@ pub fn Game.hint(self) -> Hint {
   hidden = @puzzle.hidden
   for at, bed in reverse @played.beds {
     if hidden.beds[..hidden.pulses.size].find_last_where(known => known == bed) is some(step) {
-      return Hint { undos: @played.pulses.size - at, pulse: hidden.pulses[step] }
+      return WayBack { undos: @played.pulses.size - at, pulse: hidden.pulses[step] }
     }
   }
 

@@ -42,11 +42,16 @@ test "hints lead to the goal after any pulses" (level: EarlyLevel, pulses: List<
     game.fire(Pulse { ..pulse, vent: pulse.vent % game.bed().width() }) catch Refusal(_) {}
   }
 
-  for _ in 0..game.puzzle.par() {
+  // A near finish can take three pulses, even where par is less.
+  for _ in 0..max(game.puzzle.par(), 3) {
     if game.is_solved() { break }
-    hint = game.hint()
-    for _ in 0..hint.undos { game.undo() }
-    game.fire(hint.pulse)
+    var hint = game.hint()
+    if hint is :undo(count) {
+      for _ in 0..count { game.undo() }
+      hint = game.hint()
+    }
+
+    game.fire(hint.pulse() else panic("it says to undo again"))
   }
 
   expect game.is_solved()

@@ -230,8 +230,10 @@ fn notice_text(notice: Notice) -> Text {
     :refused(:solved) => "The spring is at rest. To play this one again, press u or x."
     :refused(:nothing_to_lift) => "That would lift nothing, so it isn't counted."
     :nothing_to_replay => "There's no pulse to replay yet."
-    :hint(hint) if hint.undos == 0 => "That's the next hidden pulse. Press Space to send it."
-    :hint(hint) => "The hidden pulses went another way. Undo {hint.undos} to rejoin them."
+    :hint(:finish(finish)) =>
+      "You can finish in {finish.count.with_noun("pulse", "pulses")}. Press Space to send this one."
+    :hint(:next_hidden(_)) => "That's the next hidden pulse. Press Space to send it."
+    :hint(:undo(count)) => "The hidden pulses went another way. Undo {count} to rejoin them."
   }
 }
 

@@ -192,16 +192,16 @@ test "a playing shot gets exactly its time, whatever key led to it" (steps: [(u8
   }
 }
 
-test "a hint aims the next hidden pulse, or says how many to undo" {
-  var player = Player()
+test "with no finish near, a hint aims the next hidden pulse or says how many to undo" {
+  var player = Player(17)
   expect player.press("2{up}  h").contains("Undo 2 to rejoin")
-  expect player.press("uuh").contains("Vent 2   Strength 4")
-  expect player.press(" h").contains("The spring is at rest.")
+  expect player.press("uuh").contains("Vent 7   Strength 1")
+  expect player.press(" h".repeat(6)).contains("The spring is at rest.")
 }
 
 test "pulses that bring the bed back to where it was needn't be undone" {
-  var player = Player()
-  expect player.press("2  h").contains("That's the next hidden pulse.")
+  var player = Player(17)
+  expect player.press("3  h").contains("That's the next hidden pulse.")
 }
 
 // Sends pulses that are written as in "3/2 7/3": the vent as on the screen, and then the strength.
