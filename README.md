@@ -51,7 +51,12 @@ It looks no further than three. Otherwise it aims the next hidden pulse, or says
 - Undo gives back exactly the game that there was before the last pulse, and starting over gives back the first bed.
 - A puzzle's bed and pulses are as they were left, whatever is played on other puzzles in between. One that's opened for the first time is its number's puzzle, with no pulses.
 - Any vent and strength can be aimed. Aiming, hints, the rules and replays don't change the game.
-- Unless it has found a near finish, a hint says how few pulses to undo to reach a bed that a hidden pulse was run on. If that's none, it aims that pulse.
+
+*Hints*
+- On an unsolved bed, a hint offers a finish if, and only if, there's one in three pulses or fewer. It aims the leftmost pulse, and then the weakest, that begins a shortest one.
+- When it offers a finish in N pulses, following the hints solves the puzzle in exactly N, and no fewer would do.
+- Otherwise it says how few pulses to undo to reach a bed that a hidden pulse was run on. If that's none, it aims that pulse.
+- Following the hints from any bed that you can reach solves the puzzle, and none of their pulses is refused.
 
 *Replays*
 - A replay's shot is always from the film of one of this game's played or hidden pulses, on the bed that it was sent on.
@@ -74,4 +79,5 @@ The proofs stop short of the terminal. They cover the actions that the keys call
 - What each kind of grain weighs, and that it has a face and a color of its own, with 16 colors, 256 or more.
 - That a number keeps its puzzle from one version to the next. Three hundred numbers are pinned: the first 150, the last 50, and two runs between.
 - That a number doesn't get the spare puzzle for a maker that gives up, and how long making one takes. Two numbers can still come to the same bed and goal by chance.
-- That following the hints solves a puzzle, and the stars for other solutions.
+- What a hint says on the screen, and that it comes quickly on the widest beds.
+- The stars for solutions other than the hidden one.

@@ -1,6 +1,8 @@
 // One attempt at one puzzle.
+part proofs/hints
+
 import ./bed { Bed }
-import ./finish { Finish, near_finish }
+import ./finish { Finish, begins_finish, can_finish, more_will_do, near_finish }
 import ./pulse { Pulse }
 import ./puzzle { Puzzle }
 import ./trail { Trail }
@@ -71,6 +73,14 @@ pub fn Game.hint(self) -> Hint {
   require not @is_solved()
 
   claim never panics except ["deep recursion"]
+  claim (result is :finish(_)) == can_finish(@puzzle.goal, @bed(), 3)
+  claim match result {
+    :finish(finish) => near_finish(@puzzle.goal, @bed()) == finish
+    :next_hidden(pulse) => @way_back() == WayBack { undos: 0, pulse }
+    :undo(count) => count > 0 and count == @way_back().undos
+  }
+
+  claim if result.pulse() is some(pulse) { pulse.vent < @bed().width() }
 
   if near_finish(@puzzle.goal, @bed()) is some(finish) { return :finish(finish) }
   way = @way_back()
@@ -88,6 +98,11 @@ fn Game.way_back(self) -> WayBack {
     @puzzle.hidden.beds[step] == @played.beds[@played.pulses.size - result.undos]
       and @puzzle.hidden.pulses[step] == result.pulse
   }
+
+  // Where the hidden pulses go round in a circle, it skips the circle.
+  claim @puzzle.hidden.beds[..@puzzle.hidden.pulses.size].find_last_where(
+    known => known == @played.beds[@played.pulses.size - result.undos]
+  ) is some(step) and @puzzle.hidden.pulses[step] == result.pulse
 
   // It never takes back more than it has to.
   claim every later in @played.beds.size - result.undos..@played.beds.size {
