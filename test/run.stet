@@ -46,4 +46,10 @@ fn main() {
   // The last puzzle of each kind, by its hints.
   play(Int.max_value(), "h ".repeat(8), "Solved in 8 pulses!")
   play(Int.max_value() - 1, "h ".repeat(5), "Solved in 5 pulses!")
+
+  // These beds are the widest, and have no near finish, so each hint tries every run of pulses. The
+  // screen doesn't change in between, so the wait runs out if they take a tenth of a second each.
+  for puzzle in [Int.max_value(), Int.max_value() - 1] {
+    play(puzzle, "h".repeat(100) + "?", "Undo is free.")
+  }
 }
