@@ -178,6 +178,20 @@ pub fn undo_restores(app: App) -> Bool {
   tried.game == app.game
 }
 
+// If the player has pulses, starting over and then undoing gives them back exactly the game that
+// they had.
+pub fn undo_reverses_restart(app: App) -> Bool {
+  require not app.game.played.pulses.is_empty()
+
+  claim result
+
+  var tried = app
+  tried.restart()
+  tried.dismiss()
+  tried.undo()
+  tried.game == app.game and tried.aim == app.aim
+}
+
 // Aims the pulse to send next, or says how many to undo.
 pub fn App.give_hint(edit self) {
   claim @game == old @game

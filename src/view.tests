@@ -566,7 +566,7 @@ test "a pulse is drawn truly as it's sent, and the goal waits for it to settle" 
   expect spring_on(frame) == still(bed_of("Sc|Sc|Sc").columns) and progress_on(frame) == ["✓", "✓"]
 }
 
-type Move = send(Pulse) | undo | start_over | next | previous | hint | look(Diversion)
+type Move = send(Pulse) | undo | start_over | next | previous | hint | replay | look(Diversion)
 
 // Each of these opens something, presses the keys that would change a game, and closes it.
 table Diversion | keys: Str {
@@ -574,8 +574,13 @@ table Diversion | keys: Str {
   rules         | "? uxnp1\x1b"
 }
 
-// The game as a player would keep it on paper: for each puzzle, the beds that it has been through.
-type Notebook { level: Int, beds: Map<Int, List<List<List<Grain>>>> = Map() }
+// The game as a player would keep it on paper: for each puzzle, the beds that it has been through,
+// and those of an attempt that x crossed out.
+type Notebook {
+  level: Int,
+  beds: Map<Int, List<List<List<Grain>>>> = Map(),
+  crossed_out: Map<Int, List<List<List<Grain>>>> = Map(),
+}
 
 fn Notebook.open(edit self, level: Int) {
   @level = level
@@ -591,15 +596,18 @@ fn Notebook.play(edit self, move: Move, goal: Goal) -> Text {
       pulse = Pulse { ..drawn, vent: drawn.vent % now.size }
       if not (now[pulse.vent].is_empty() or goal.is_met(Bed(now))) {
         beds.push(story(now, pulse).1)
+        _ = @crossed_out.swap_remove(@level)
       }
 
       keys_to_send(pulse)
     }
     :undo => {
       beds.truncate(max(beds.size - 1, 1))
+      if @crossed_out.swap_remove(@level) is some(attempt) { beds = attempt }
       "u"
     }
     :start_over => {
+      if beds.size > 1 { @crossed_out[@level] = beds }
       beds.truncate(1)
       "x"
     }
@@ -612,6 +620,7 @@ fn Notebook.play(edit self, move: Move, goal: Goal) -> Text {
       "p"
     }
     :hint => "h"
+    :replay => "r{escape}"
     :look(diversion) => diversion.keys
   }
 }
@@ -649,4 +658,14 @@ test "each puzzle keeps its own pulses to undo" {
   back: Move = each(:undo, :start_over)
   away: List<Move> = [first, second, :next, second, first, :previous, :previous, first]
   expect_as_noted(away + [:next, back, :next, back, :undo, :previous, :undo, :previous, back])
+}
+
+test "each puzzle keeps its own dropped attempt, whatever is looked at in between" {
+  first: Move = :send(Pulse { vent: 1, strength: 2 })
+  second: Move = :send(Pulse { vent: 3, strength: 3 })
+  between: Move = each(:hint, :replay, :look(:solution), :look(:rules), :start_over)
+  dropping: List<Move> = [first, second, :start_over, :next, first, :start_over]
+  expect_as_noted(
+    dropping + [:previous, between, :undo, :undo, :next, between, :undo, :undo, :undo]
+  )
 }
