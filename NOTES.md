@@ -1,7 +1,7 @@
 # Notes
 
 ## Open questions
-- Should starting over ask first, or be undone by u? Here x drops a puzzle's pulses for good, even once it's solved.
+None.
 
 ## Rules that must always hold
 1. No grain is ever lost, added or recolored.
@@ -16,6 +16,7 @@
 10. No two kinds of grain look alike, with or without color, however few colors the terminal has.
 11. When a hint says that I can finish in N pulses, following the hints solves the puzzle in exactly N, and no fewer would do.
 12. Following the hints from any bed that I can reach solves the puzzle.
+13. If I have pulses, x and then u gives me back exactly the game that I had.
 
 ## Other rules
 - Rising grains pass through those that stay, which sink to the floor in their old order.
@@ -30,6 +31,7 @@
 - If several pulses begin a shortest finish, a hint takes the leftmost vent, and then the lowest strength.
 - Undo, hints and watching the hidden pulses cost nothing.
 - A pulse under an empty column, or on a solved puzzle, is refused and isn't counted.
+- With no pulses played, x does nothing. Like any key, it clears the last message.
 - A key pressed while a pulse is settling skips to the end, and then does what it usually does.
 - While the terminal is too small, the game waits: nothing moves, and the only key that works is q.
 - Opening a puzzle, or coming back to one, aims at its middle vent with a strength of 1.

@@ -25,6 +25,9 @@ Each puzzle is made by running hidden pulses, and their number is its par. Par c
 If your bed can be solved in three pulses or fewer, a hint aims the first pulse of a shortest solution.
 It looks no further than three. Otherwise it aims the next hidden pulse, or says how many to undo to rejoin them.
 
+After you start over, u brings back the whole attempt, until you send a counted pulse on that puzzle.
+Then the attempt is gone, even if you undo that pulse.
+
 | Key | What it does |
 |-|-|
 | ← → or a digit | Choose a vent |
@@ -48,8 +51,10 @@ It looks no further than three. Otherwise it aims the next hidden pulse, or says
 - A pulse never lays a grain on a lighter one that rose with it, beyond the vent's neighbors, or above the rim.
 
 *Play*
-- Undo gives back exactly the game that there was before the last pulse, and starting over gives back the first bed.
-- A puzzle's bed and pulses are as they were left, whatever is played on other puzzles in between. One that's opened for the first time is its number's puzzle, with no pulses.
+- Undoing a pulse gives back exactly the beds and pulses that there were before it.
+- Starting over gives back the first bed, and undoing that gives back exactly the game that there was. With no pulses, starting over changes nothing.
+- An attempt that was dropped by starting over is kept until it's brought back, or a counted pulse is sent on that puzzle.
+- A puzzle's bed, pulses and dropped attempt are as they were left, whatever is played on other puzzles in between. One that's opened for the first time is its number's puzzle, with no pulses.
 - Any vent and strength can be aimed. Aiming, hints, the rules and replays don't change the game.
 
 *Hints*

@@ -4,7 +4,7 @@ import ./levels { Level, puzzle_at }
 import ./pulse { Pulse, Strength }
 import ./replay { Control, Replay }
 
-pub type Notice = welcome | refused(Refusal) | nothing_to_replay | hint(Hint)
+pub type Notice = welcome | refused(Refusal) | nothing_to_replay | started_over | hint(Hint)
 
 // Whose pulses a replay shows.
 pub type Source = played | hidden
@@ -51,7 +51,9 @@ pub spec fn App.game_at(self, level: Level) -> Game? {
 }
 
 pub fn App.new(level: Level) -> App {
-  claim result.level == level and result.game.played.pulses.is_empty()
+  claim result.level == level
+    and result.game.played.pulses.is_empty()
+    and result.game.dropped is none
 
   game = Game(puzzle_at(level))
   App { level, aim: first_aim(game), game }
@@ -152,7 +154,7 @@ pub fn App.fire(edit self) {
 
 pub fn App.undo(edit self) {
   claim @game.puzzle == old @game.puzzle
-  claim @game.played.is_rewound(old @game.played, max((old @game).played.pulses.size - 1, 0))
+  claim @game.is_undone(old @game)
 
   @game.undo()
   @mode = :aiming
@@ -161,12 +163,20 @@ pub fn App.undo(edit self) {
 pub fn App.restart(edit self) {
   claim @game.puzzle == old @game.puzzle
   claim @game.played.is_rewound(old @game.played, 0)
+  claim if (old @game).played.pulses.is_empty() {
+    identical(self, old self)
+  } else {
+    @game.dropped == old @game.played
+  }
 
+  if @game.played.pulses.is_empty() { return }
   @game.restart()
   @mode = :aiming
+  @notice = :started_over
 }
 
-// Undo gives the player back exactly the game that they had before a pulse.
+// Undo gives the player back exactly the game that they had before a pulse, except that an attempt
+// which they had dropped is gone.
 pub fn undo_restores(app: App) -> Bool {
   claim result
 
@@ -175,7 +185,9 @@ pub fn undo_restores(app: App) -> Bool {
   if tried.game == app.game { return true }  // The pulse was refused.
   tried.dismiss()
   tried.undo()
-  tried.game == app.game
+  tried.game.puzzle == app.game.puzzle
+    and tried.game.played == app.game.played
+    and tried.game.dropped is none
 }
 
 // If the player has pulses, starting over and then undoing gives them back exactly the game that
@@ -219,7 +231,9 @@ pub fn App.change_puzzle(edit self, offset: Int) {
     if (old self).game_at(level) is some(left) { @game_at(level) == left }
   }
 
-  claim if (old self).game_at(@level) is none { @game.played.pulses.is_empty() }
+  claim if (old self).game_at(@level) is none {
+    @game.played.pulses.is_empty() and @game.dropped is none
+  }
 
   number = @level.checked_add(offset) else return
   level = Level.of(number) else return

@@ -1,4 +1,4 @@
-// One attempt at one puzzle.
+// The play on one puzzle.
 part proofs/hints
 
 import ./bed { Bed }
@@ -7,13 +7,23 @@ import ./pulse { Pulse }
 import ./puzzle { Puzzle }
 import ./trail { Trail }
 
-pub type Game { pub readonly puzzle: Puzzle, pub readonly played: Trail }
+pub type Game {
+  pub readonly puzzle: Puzzle,
+  pub readonly played: Trail,
+  // What was played before starting over, for as long as undo can bring it back.
+  pub readonly dropped: Trail? = none,
+}
   // The player starts from the bed that the hidden pulses solve.
   claim @played.start() == @puzzle.hidden.start()
   claim every method { @puzzle == old @puzzle }
 
+  // Bringing an attempt back never costs the player a pulse that they've sent since.
+  claim if @dropped is some(attempt) {
+    @played.pulses.is_empty() and attempt.start() == @puzzle.hidden.start()
+  }
+
 pub fn Game.new(take puzzle: Puzzle) -> Game {
-  claim result.puzzle == old puzzle and result.played.pulses.is_empty()
+  claim result.puzzle == old puzzle and result.played.pulses.is_empty() and result.dropped is none
 
   played = Trail(puzzle.hidden.start())
   Game { puzzle, played }
@@ -39,22 +49,36 @@ pub fn Game.fire(edit self, pulse: Pulse) {
   claim fails == ((old self).is_solved() or (old self).bed().columns[pulse.vent].is_empty())
   claim if fails { self == old self } else { @played.pulses == old @played.pulses + [pulse] }
   claim (old @played).is_rewound(@played, (old @played).pulses.size)
+  claim if succeeds { @dropped is none }
 
   if @is_solved() { fail Refusal.solved }
   if @bed().columns[pulse.vent].is_empty() { fail Refusal.nothing_to_lift }
   @played.run(pulse)
+  @dropped = none
 }
 
+// Takes back the last pulse, or a restart.
 pub fn Game.undo(edit self) {
-  claim @played.is_rewound(old @played, max((old @played).pulses.size - 1, 0))
+  claim @is_undone(old self)
 
-  @played.undo()
+  if @dropped.take() is some(attempt) { @played = attempt } else { @played.undo() }
+}
+
+pub spec fn Game.is_undone(self, before: Game) -> Bool {
+  @dropped is none
+    and if before.dropped is some(attempt) {
+      @played == attempt
+    } else {
+      @played.is_rewound(before.played, max(before.played.pulses.size - 1, 0))
+    }
 }
 
 pub fn Game.restart(edit self) {
   claim @played.is_rewound(old @played, 0)
+  claim if (old @played).pulses.is_empty() { self == old self } else { @dropped == old @played }
 
-  @played = Trail(@puzzle.hidden.start())
+  if @played.pulses.is_empty() { return }
+  @dropped = replace(edit @played, Trail(@puzzle.hidden.start()))
 }
 
 pub type Hint = finish(Finish) | next_hidden(Pulse) | undo(Size)

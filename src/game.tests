@@ -29,8 +29,9 @@ test "a restart takes back every pulse" {
   var game = small_game()
   game.fire(idle)
   game.fire(uncover)
+  solved = copy game
   game.restart()
-  expect game == small_game()
+  expect game == Game { ..small_game(), dropped: solved.played }
 }
 
 // These cover every pattern and every recipe.

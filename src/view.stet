@@ -230,6 +230,7 @@ fn notice_text(notice: Notice) -> Text {
     :refused(:solved) => "The spring is at rest. To play this one again, press u or x."
     :refused(:nothing_to_lift) => "That would lift nothing, so it isn't counted."
     :nothing_to_replay => "There's no pulse to replay yet."
+    :started_over => "Started over. Press u to get your pulses back."
     :hint(:finish(finish)) =>
       "You can finish in {finish.count.with_noun("pulse", "pulses")}. Press Space to send this one."
     :hint(:next_hidden(_)) => "That's the next hidden pulse. Press Space to send it."

@@ -56,7 +56,11 @@ test "Space sends a pulse, u takes it back, and x takes back all" {
   expect player.press("\r").contains("Pulses 2")
   _ = player.press("u")
   expect player.app.game.bed() == bed_of("c|ScSS|c")
-  _ = player.press("  xu")
+  _ = player.press("  x")
+  expect player.app.game.played == App(1).game.played
+
+  // The first u brings back the three pulses, and the last has nothing left to take back.
+  _ = player.press("uuuuu")
   expect player.app.game == App(1).game
 }
 
