@@ -175,6 +175,19 @@ fn Player.on_show(self) -> (Size, Shot) {
   (replay.index, replay.shot())
 }
 
+test "a paused replay stays paused when there's no earlier or later pulse" {
+  var player = Player(2)
+  in_first = player.press("s" + right.repeat(3))
+  expect player.press(up) == in_first and player.watch() == in_first
+
+  screen = player.press(down)
+  expect screen.contains("Hidden pulse 2 of 2") and screen.contains("The vent opens.")
+  expect player.app.pace() is not none
+
+  in_last = player.press(right)
+  expect player.press(down) == in_last and player.watch() == in_last
+}
+
 const replay_controls: List<Text> = [up, down, left, right, " ", "r"]
 
 test "a playing shot gets exactly its time, whatever key led to it" (steps: [(u8, u8); 8]) {
