@@ -65,6 +65,17 @@ fn Replay.step_back(edit self) {
 pub type Control = play_or_pause | step_back | step_forward | skip(Int)
 
 pub fn Replay.control(edit self, control: Control) {
+  // A film never runs on from the shot that the player paused at, unless they ask it to play.
+  claim if old @is_paused and not @is_paused { control is :play_or_pause or @at == 0 }
+
+  claim if control is :skip(pulses) {
+    if 0 <= old @index + pulses < @trail.pulses.size {
+      @index == old @index + pulses and @at == 0 and not @is_paused
+    } else {
+      self == old self
+    }
+  }
+
   match control {
     :play_or_pause => if @is_finished() { @play(@index) } else { @is_paused = not @is_paused }
     :skip(pulses) => @play(@index + pulses)
