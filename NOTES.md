@@ -33,6 +33,7 @@ None.
 - A pulse under an empty column, or on a solved puzzle, is refused and isn't counted.
 - With no pulses played, x does nothing. Like any key, it clears the last message.
 - A key pressed while a pulse is settling skips to the end, and then does what it usually does.
+- In a replay, ↑ and ↓ play the earlier or later pulse from its start. If there's none, they change nothing, whether it's paused or playing.
 - While the terminal is too small, the game waits: nothing moves, and the only key that works is q.
 - Opening a puzzle, or coming back to one, aims at its middle vent with a strength of 1.
 - Nothing is saved between runs, for now.

@@ -66,6 +66,7 @@ Then the attempt is gone, even if you undo that pulse.
 *Replays*
 - A replay's shot is always from the film of one of this game's played or hidden pulses, on the bed that it was sent on.
 - Sending a pulse shows that pulse. Your replay opens at your latest, and that of the hidden pulses at the first.
+- Choosing a pulse plays it from its start, and asking for one before the first or after the last changes nothing.
 - A film starts with the bed before its pulse, ends with the bed after it, and has every grain in every shot. Making one never hangs or panics.
 
 *Puzzles*
@@ -80,7 +81,7 @@ The proofs stop short of the terminal. They cover the actions that the keys call
 - Which action each key calls. Generated moves are typed, and the screen is compared with a plain model of the game.
 - All that's drawn. Tests read the grains back from the screen by face and color, and check every screen of a replay, with its caption and the goal's ticks, against a plain telling of the pulse.
 - That the game waits while the terminal is too small.
-- Where the grains are in the middle of a film, the order in which a replay shows its shots, where its keys lead, and its pace.
+- Where the grains are in the middle of a film, the order in which a replay shows its shots, where a step leads, and its pace, including that a paused one stands still.
 - What each kind of grain weighs, and that it has a face and a color of its own, with 16 colors, 256 or more.
 - That a number keeps its puzzle from one version to the next. Three hundred numbers are pinned: the first 150, the last 50, and two runs between.
 - That a number doesn't get the spare puzzle for a maker that gives up, and how long making one takes. Two numbers can still come to the same bed and goal by chance.

@@ -90,7 +90,7 @@ pub fn Replay.control(edit self, control: Control) {
   }
 }
 
+// Plays that pulse from its start, if there is one.
 fn Replay.play(edit self, index: Int) {
-  @go_to(index)
-  @is_paused = false
+  if 0 <= index < @trail.pulses.size { self = Replay(copy @trail, index) }
 }
