@@ -104,6 +104,9 @@ pub fn App.open_replay(edit self, source: Source) {
 
 pub fn App.control_replay(edit self, control: Control) {
   claim @game == old @game
+  claim if (old @mode) is :replaying(before, _) and control is :skip(pulses) {
+    @mode is :replaying(replay, _) and replay.has_skipped(before, pulses)
+  }
 
   if edit @mode is :replaying(replay, _) { replay.control(control) }
 }

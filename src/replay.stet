@@ -68,13 +68,7 @@ pub fn Replay.control(edit self, control: Control) {
   // A film never runs on from the shot that the player paused at, unless they ask it to play.
   claim if old @is_paused and not @is_paused { control is :play_or_pause or @at == 0 }
 
-  claim if control is :skip(pulses) {
-    if 0 <= old @index + pulses < @trail.pulses.size {
-      @index == old @index + pulses and @at == 0 and not @is_paused
-    } else {
-      self == old self
-    }
-  }
+  claim if control is :skip(pulses) { @has_skipped(old self, pulses) }
 
   match control {
     :play_or_pause => if @is_finished() { @play(@index) } else { @is_paused = not @is_paused }
@@ -87,6 +81,14 @@ pub fn Replay.control(edit self, control: Control) {
       @is_paused = true
       @step_forward()
     }
+  }
+}
+
+pub spec fn Replay.has_skipped(self, before: Replay, pulses: Int) -> Bool {
+  if 0 <= before.index + pulses < before.trail.pulses.size {
+    @index == before.index + pulses and @at == 0 and not @is_paused
+  } else {
+    self == before
   }
 }
 
