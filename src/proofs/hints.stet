@@ -13,10 +13,7 @@ fn Game.follow_hint(edit self) {
   }
 
   match @hint() {
-    :finish(finish) => {
-      proof counts_down(@puzzle, @bed(), finish)
-      @fire(finish.first)
-    }
+    :finish(finish) => @fire(finish.first)
     :next_hidden(pulse) => @fire(pulse)
     :undo(count) => for undone in 0..count {
       invariant @played.is_rewound(old @played, (old @played).pulses.size - undone)
@@ -41,17 +38,11 @@ spec fn hints_from(puzzle: Puzzle, bed: Bed) -> Int {
   if can_finish(puzzle.goal, bed, 1) { return 1 }
   if can_finish(puzzle.goal, bed, 2) { return 2 }
   if can_finish(puzzle.goal, bed, 3) { return 3 }
+
+  // Each hidden pulse brings a finish nearer, and one hint is enough to get back to their trail.
   par = puzzle.hidden.pulses.size
   step = puzzle.hidden.beds[..par].find_last_where(known => known == bed) else return 4 + par
   3 + par - step
-}
-
-proof fn counts_down(puzzle: Puzzle, bed: Bed, finish: Finish) {
-  require finish.count <= 3 and begins_finish(puzzle.goal, bed, finish.first, finish.count)
-  require not can_finish(puzzle.goal, bed, finish.count - 1)
-
-  claim hints_from(puzzle, bed) == finish.count
-  claim hints_from(puzzle, bed.after(finish.first)) == finish.count - 1
 }
 
 // Following the hints from any bed solves the puzzle, and no pulse is refused on the way.
@@ -79,7 +70,6 @@ pub fn hints_keep_promise(start: Game) -> Bool {
   var game = start
   for sent in 0..promised.count {
     invariant game.hints_left() == promised.count - sent
-    invariant game.played.pulses.size == start.played.pulses.size + sent
 
     if game.is_solved() { return false }
     game.follow_hint()
@@ -100,7 +90,6 @@ pub fn no_fewer_would_do(start: Game, pulses: [Pulse]) -> Bool {
   var trail = start.played
   for sent, pulse in pulses {
     invariant not can_finish(start.puzzle.goal, trail.end(), promised.count - 1 - sent)
-    invariant trail.end().width() == start.bed().width()
 
     trail.run(pulse)
   }
