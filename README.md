@@ -26,14 +26,14 @@ If your bed can be solved in three pulses or fewer, a hint aims the first pulse 
 It looks no further than three. Otherwise it aims the next hidden pulse, or says how many to undo to rejoin them.
 
 After you start over, u brings back the whole attempt, until you send a counted pulse on that puzzle.
-Then the attempt is gone, even if you undo that pulse.
+Then the attempt is gone, even if you undo that pulse. Each puzzle keeps its own.
 
 | Key | What it does |
 |-|-|
 | ← → or a digit | Choose a vent |
 | ↑ ↓ | Choose a strength |
 | Space or Enter | Send the pulse |
-| u, x | Undo a pulse, or start over |
+| u, x | Undo, or start over |
 | r | Replay your pulses slowly: ← → step, ↑ ↓ choose a pulse, Space pauses, Esc goes back |
 | h, s | Get a hint, or watch the hidden pulses in the same kind of replay |
 | n, p | Go to the next or the previous puzzle |
@@ -61,7 +61,7 @@ Then the attempt is gone, even if you undo that pulse.
 - On an unsolved bed, a hint offers a finish if, and only if, there's one in three pulses or fewer. It aims the leftmost pulse, and then the weakest, that begins a shortest one.
 - When it offers a finish in N pulses, following the hints solves the puzzle in exactly N, and no fewer would do.
 - Otherwise it says how few pulses to undo to reach a bed that a hidden pulse was run on. If that's none, it aims that pulse.
-- Following the hints from any bed that you can reach solves the puzzle, and none of their pulses is refused.
+- Following the hints from any bed that you can reach solves the puzzle, and none of their pulses is refused. The proof assumes that there's enough memory, and stack for a search that goes three pulses deep.
 
 *Replays*
 - A replay's shot is always from the film of one of this game's played or hidden pulses, on the bed that it was sent on.
