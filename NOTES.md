@@ -12,11 +12,15 @@ None.
 6. A replay shows what really happened, and changes nothing.
 7. Undo gives me back exactly the bed that I had.
 8. Every number gives a puzzle, and always the same one, since it's my only way back to it.
-9. A puzzle's bed and pulses stay as I left them until the program ends.
+9. A puzzle's bed and pulses stay as I left them until the program ends, whether or not the game is saving.
 10. No two kinds of grain look alike, with or without color, however few colors the terminal has.
 11. When a hint says that I can finish in N pulses, following the hints solves the puzzle in exactly N, and no fewer would do.
 12. Following the hints from any bed that I can reach solves the puzzle.
 13. If I have pulses, x and then u gives me back exactly the game that I had.
+14. While the game is saving, starting again gives me back every puzzle exactly as I left it. Killing it at any moment loses at most the last key's change.
+15. A best always really solves its puzzle, and never gets worse.
+16. Whatever a save holds, I never get a bed that pulses couldn't reach.
+17. A save that couldn't be read is never overwritten, and a damaged one is kept unchanged.
 
 ## Other rules
 - Rising grains pass through those that stay, which sink to the floor in their old order.
@@ -29,12 +33,20 @@ None.
 - Par is the number of hidden pulses, even where some of them go round in a circle, as in puzzle 43.
 - There's no limit on pulses. Par or better earns three stars, up to two over earns two, and any other solution one.
 - If several pulses begin a shortest finish, a hint takes the leftmost vent, and then the lowest strength.
-- Undo, hints and watching the hidden pulses cost nothing.
+- Undo, hints and watching the hidden pulses cost no stars.
+- A puzzle's best is my solution with the fewest pulses, and a tie keeps the earlier one. Undo and starting over never remove it.
+- A pulse that beats an earlier best says "New best!". A first solution doesn't.
+- A best is marked "with help" if I'd had a hint or opened the hidden pulses on that puzzle before I set it. A refused hint isn't help.
+- The list opens with the open puzzle selected, in pages of 15. ↑ and ↓ move by one, and ← and → by 15, or as far as the first or last puzzle.
+- A row says "under par" if its best beats par, and "in progress" if it has pulses and its bed is unsolved. The totals count every best, on any page.
 - A pulse under an empty column, or on a solved puzzle, is refused and isn't counted.
 - With no pulses played, x does nothing. Like any key, it clears the last message.
 - A key pressed while a pulse is settling skips to the end, and then does what it usually does.
 - In a replay, ↑ and ↓ play the earlier or later pulse from its start. If there's none, they change nothing, whether it's paused or playing.
 - While the terminal is too small, the game waits: nothing moves, and the only key that works is q.
 - Opening a puzzle, or coming back to one, aims at its middle vent with a strength of 1.
-- Nothing is saved between runs, for now.
+- Each puzzle's pulses, dropped attempt, best and use of help are saved as they change, and so is which puzzle is open. The aim isn't.
+- A save is damaged if it's unreadable as one, or holds pulses that couldn't have been played or a best that doesn't solve its puzzle. What it held starts afresh.
+- "Not saving" shows for as long as any save can't be read or written, or there's no folder for them. A failed write is tried again at the next change.
+- A second copy loads my saves, but writes nothing and shows "Not saving" until it ends.
 - If 200 tries made no puzzle for a number, it would get puzzle 2, or puzzle 3 in place of one with garnets. No such number is known.
