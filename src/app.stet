@@ -4,10 +4,17 @@ import ./levels { Level, puzzle_at }
 import ./pulse { Pulse, Strength }
 import ./replay { Control, Replay }
 
-pub type Notice = welcome | refused(Refusal) | nothing_to_replay | started_over | hint(Hint)
+pub type Notice =
+  | welcome
+  | refused(Refusal)
+  | nothing_to_replay
+  | no_best_to_replay
+  | started_over
+  | hint(Hint)
+  | new_best
 
 // Whose pulses a replay shows.
-pub type Source = played | hidden
+pub type Source = played | hidden | best
 
 pub type Mode =
   | aiming
@@ -37,6 +44,7 @@ pub type App {
   claim match @mode {
     :settling(replay) | :replaying(replay, :played) => replay.trail == @game.played
     :replaying(replay, :hidden) => replay.trail == @game.puzzle.hidden
+    :replaying(replay, :best) => @game.best is some(best) and replay.trail == best.trail
     :aiming | :reading_rules => true
   }
 
@@ -61,11 +69,12 @@ pub fn App.new(level: Level) -> App {
 
 fn first_aim(game: Game) -> Pulse { Pulse { vent: game.bed().width() / 2, strength: 1 } }
 
-// Clears away what the last key left on the screen, so that the player never has to wait.
+// Clears away what the last key left on the screen, so that the player never has to wait. A notice
+// shows only while they're aiming, so one that they haven't yet had the chance to read stays.
 pub fn App.dismiss(edit self) {
   claim @game == old @game
 
-  @notice = none
+  if @mode is :aiming { @notice = none }
   if @mode is :settling(_) { @mode = :aiming }
 }
 
@@ -86,19 +95,25 @@ pub fn App.tick(edit self) {
   if @mode is :settling(replay) and replay.is_finished() { @mode = :aiming }
 }
 
-// The player's replay opens at their latest pulse, and that of the hidden pulses at the first.
+// The player's replay opens at their latest pulse, and the others at their first.
 pub fn App.open_replay(edit self, source: Source) {
   claim @game == old @game
   claim match source {
     :played => @game.played.pulses.is_empty()
       or (@mode is :replaying(replay, :played) and replay.index == @game.played.pulses.size - 1)
     :hidden => @mode is :replaying(replay, :hidden) and replay.index == 0
+    :best => @game.best is none or (@mode is :replaying(replay, :best) and replay.index == 0)
   }
 
   match source {
     :played if @game.played.pulses.is_empty() => @notice = :nothing_to_replay
     :played => @mode = :replaying(Replay.of_last(@game.played), source)
     :hidden => @mode = :replaying(Replay(@game.puzzle.hidden, 0), source)
+    :best => if @game.best is some(best) {
+      @mode = :replaying(Replay(best.trail, 0), source)
+    } else {
+      @notice = :no_best_to_replay
+    }
   }
 }
 
@@ -147,11 +162,13 @@ pub fn App.fire(edit self) {
       and replay.index == (old @game).played.pulses.size
   }
 
+  earlier = @game.best
   @game.fire(@aim) catch refusal {
     @notice = :refused(refusal)
     return
   }
 
+  if earlier is not none and @game.best != earlier { @notice = :new_best }
   @mode = :settling(Replay.of_last(@game.played))
 }
 
@@ -161,6 +178,7 @@ pub fn App.undo(edit self) {
 
   @game.undo()
   @mode = :aiming
+  @notice = none
 }
 
 pub fn App.restart(edit self) {
@@ -179,7 +197,7 @@ pub fn App.restart(edit self) {
 }
 
 // Undo gives the player back exactly the game that they had before a pulse, except that an attempt
-// which they had dropped is gone.
+// which they had dropped is gone, and a best that the pulse set stays.
 pub fn undo_restores(app: App) -> Bool {
   claim result
 
@@ -245,4 +263,5 @@ pub fn App.change_puzzle(edit self, offset: Int) {
   @level = level
   @mode = :aiming
   @aim = first_aim(@game)
+  @notice = none
 }

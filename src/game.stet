@@ -7,11 +7,15 @@ import ./pulse { Pulse }
 import ./puzzle { Puzzle }
 import ./trail { Trail }
 
+// The player's solution with the fewest pulses.
+pub data Best { trail: Trail }
+
 pub type Game {
   pub readonly puzzle: Puzzle,
   pub readonly played: Trail,
   // What was played before starting over, for as long as undo can bring it back.
   pub readonly dropped: Trail? = none,
+  pub readonly best: Best? = none,
 }
   // The player starts from the bed that the hidden pulses solve.
   claim @played.start() == @puzzle.hidden.start()
@@ -22,8 +26,22 @@ pub type Game {
     @played.pulses.is_empty() and attempt.start() == @puzzle.hidden.start()
   }
 
+  // A best really solves the puzzle, and never gets worse.
+  claim if @best is some(best) {
+    best.trail.start() == @puzzle.hidden.start() and @puzzle.goal.is_met(best.trail.end())
+  }
+
+  claim every method { @keeps_best_of(old self) }
+
+// True if the best is the one that it was before, or a shorter one.
+pub spec fn Game.keeps_best_of(self, before: Game) -> Bool {
+  earlier = before.best else return true
+  @best is some(best) and (best == earlier or best.trail.pulses.size < earlier.trail.pulses.size)
+}
+
 pub fn Game.new(take puzzle: Puzzle) -> Game {
   claim result.puzzle == old puzzle and result.played.pulses.is_empty() and result.dropped is none
+  claim result.best is none
 
   played = Trail(puzzle.hidden.start())
   Game { puzzle, played }
@@ -51,10 +69,24 @@ pub fn Game.fire(edit self, pulse: Pulse) {
   claim (old @played).is_rewound(@played, (old @played).pulses.size)
   claim if succeeds { @dropped is none }
 
+  // A solution becomes the best unless an earlier one was as short.
+  claim if succeeds and @is_solved() and not (old self).has_best_within(@played.pulses.size) {
+    @best is some(best) and best.trail == @played
+  } else {
+    @best == old @best
+  }
+
   if @is_solved() { fail Refusal.solved }
   if @bed().columns[pulse.vent].is_empty() { fail Refusal.nothing_to_lift }
   @played.run(pulse)
   @dropped = none
+  if @is_solved() and (@best is not some(best) or @played.pulses.size < best.trail.pulses.size) {
+    @best = Best { trail: @played }
+  }
+}
+
+pub spec fn Game.has_best_within(self, pulses: Int) -> Bool {
+  @best is some(best) and best.trail.pulses.size <= pulses
 }
 
 // Takes back the last pulse, or a restart.
@@ -66,6 +98,7 @@ pub fn Game.undo(edit self) {
 
 pub spec fn Game.is_undone(self, before: Game) -> Bool {
   @dropped is none
+    and @best == before.best
     and if before.dropped is some(attempt) {
       @played == attempt
     } else {
@@ -74,7 +107,7 @@ pub spec fn Game.is_undone(self, before: Game) -> Bool {
 }
 
 pub fn Game.restart(edit self) {
-  claim @played.is_rewound(old @played, 0)
+  claim @played.is_rewound(old @played, 0) and @best == old @best
   claim if (old @played).pulses.is_empty() { self == old self } else { @dropped == old @played }
 
   if @played.pulses.is_empty() { return }

@@ -31,7 +31,7 @@ test "a restart takes back every pulse" {
   game.fire(uncover)
   solved = copy game
   game.restart()
-  expect game == Game { ..small_game(), dropped: solved.played }
+  expect game == Game { ..small_game(), dropped: solved.played, best: solved.best }
 }
 
 // These cover every pattern and every recipe.

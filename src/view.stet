@@ -8,7 +8,6 @@ import ./game { Game, max_stars }
 import ./help
 import ./paint
 import ./pulse { Pulse, max_strength }
-import ./puzzle { Goal }
 import ./replay { Replay }
 
 const accent = Style { color: :cyan, bold: true }
@@ -63,7 +62,7 @@ fn is_shot_over(app: App) -> Bool {
 fn play_screen(app: App) {
   game = app.game
   heading(app, score(game))
-  board(game.puzzle.goal, game.bed(), (edit frame) => {
+  board(app, game.bed(), (edit frame) => {
     paint.spring(edit frame, game.bed())
     if not game.is_solved() { paint.aim(edit frame, game.bed(), app.aim) }
   })
@@ -84,7 +83,7 @@ fn play_screen(app: App) {
 
 fn settling_screen(app: App, replay: Replay) {
   heading(app, score(app.game))
-  moving_board(app.game.puzzle.goal, replay)
+  moving_board(app, replay)
   ui.column(height: :fixed(3), () => strength_line(replay.pulse()))
   play_key_lines()
 }
@@ -98,9 +97,10 @@ fn play_key_lines() {
     ("Space", "pulse"),
     ("u", "undo"),
     ("x", "start over"),
+    ("r", "replay"),
+    ("b", "best"),
   ])
   key_line([
-    ("r", "replay"),
     ("h", "hint"),
     ("s", "solution"),
     ("n/p", "next/previous"),
@@ -125,6 +125,7 @@ fn play_keys(edit app: App) {
   if ui.is_pressed(:char('n')) { app.change_puzzle(1) }
   if ui.is_pressed(:char('p')) { app.change_puzzle(-1) }
   if ui.is_pressed(:char('r')) { app.open_replay(:played) }
+  if ui.is_pressed(:char('b')) { app.open_replay(:best) }
   if ui.is_pressed(:char('h')) { app.give_hint() }
   if ui.is_pressed(:char('s')) { app.open_replay(:hidden) }
   if ui.is_pressed(:char('?')) { app.open_rules() }
@@ -134,10 +135,11 @@ fn replay_screen(app: App, replay: Replay, source: Source) {
   whose = match source {
     :played => "Your"
     :hidden => "Hidden"
+    :best => "Best"
   }
 
   heading(app, "{whose} pulse {replay.index + 1} of {replay.trail.pulses.size}")
-  moving_board(app.game.puzzle.goal, replay)
+  moving_board(app, replay)
   ui.column(height: :fixed(3), () => {
     strength_line(replay.pulse())
     ui.label(caption(replay.shot().phase), style: gold, align: :center)
@@ -230,6 +232,8 @@ fn notice_text(notice: Notice) -> Text {
     :refused(:solved) => "The spring is at rest. To play this one again, press u or x."
     :refused(:nothing_to_lift) => "That would lift nothing, so it isn't counted."
     :nothing_to_replay => "There's no pulse to replay yet."
+    :no_best_to_replay => "You haven't solved this one yet."
+    :new_best => "New best!"
     :started_over => "Started over. Press u to get your pulses back."
     :hint(:finish(finish)) =>
       "You can finish in {finish.count.with_noun("pulse", "pulses")}. Press Space to send this one."
@@ -249,22 +253,31 @@ fn heading(app: App, status: Str) {
 }
 
 // Puts the goal beside the spring, which `draw_spring` paints on a frame of its own.
-fn board(goal: Goal, bed: Bed, draw_spring: fn(edit Frame)) {
+fn board(app: App, bed: Bed, draw_spring: fn(edit Frame)) {
   ui.row(height: :fixed(paint.spring_rows), gap: 2, () => {
     ui.spacer()
     ui.canvas(
       width: :fixed(paint.spring_cells(bed.width())),
       (edit frame) => draw_spring(edit frame),
     )
-    ui.canvas(width: :fixed(paint.goal_cells), (edit frame) => paint.goal(edit frame, goal, bed))
+    ui.canvas(width: :fixed(paint.goal_cells), (edit frame) => {
+      paint.goal(edit frame, app.game.puzzle.goal, bed)
+      if app.mode is not :replaying(_, _) { standing(edit frame, app) }
+    })
+
     ui.spacer()
   })
 }
 
+// This goes above the goal, since the heading has no room for it.
+fn standing(edit frame: Frame, app: App) {
+  if app.game.best is some(best) { frame.put(1, 0, "Best {best.trail.pulses.size}", gold) }
+}
+
 // The goal's ticks don't change until the pulse has settled.
-fn moving_board(goal: Goal, replay: Replay) {
+fn moving_board(app: App, replay: Replay) {
   bed = replay.trail.beds[replay.index + if replay.shot().phase is :settled { 1 } else { 0 }]
-  board(goal, bed, (edit frame) => paint.spring_in_motion(edit frame, replay.shot()))
+  board(app, bed, (edit frame) => paint.spring_in_motion(edit frame, replay.shot()))
 }
 
 fn key_line(keys: [(Str, Str)]) {

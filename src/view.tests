@@ -2,6 +2,7 @@
 import ./film { Shot }
 import ./grain { Grain }
 import ./levels { puzzle_at }
+import ./puzzle { Goal }
 import ./sight { aimed, invisible_on, moving, palettes, picture_on, shown_in, spring_on, still }
 import ./sketch { bed_of }
 
@@ -360,6 +361,49 @@ test "with no pulses played, x does nothing" {
   expect player.press("x") == screen and player.app == before
 }
 
+test "a best is the shortest solution so far, and beating it is news" {
+  var player = Player()
+  screen = player.press("b")
+  expect screen.contains("You haven't solved this one yet.") and screen.contains("b best")
+  expect not screen.contains("Best")
+
+  player.send("2/2 2/4 1/1 3/1")
+  first = player.watch()
+  expect first.contains("Best 4\n") and first.contains("★ ☆ ☆") and not first.contains("New best!")
+
+  _ = player.press("x")
+  player.send("2/4")
+  better = player.watch()
+  expect better.contains("Best 1\n") and better.contains("New best!")
+
+  _ = player.press("x")
+  player.send("2/2 2/4 1/1 3/1")
+  worse = player.watch()
+  expect worse.contains("Best 1\n") and worse.contains("★ ☆ ☆") and not worse.contains("New best!")
+}
+
+test "a new best is still announced if its pulse is skipped, but not once it's left" {
+  var player = Player()
+  player.send("2/2 2/4 1/1 3/1")
+  _ = player.press("x")
+  player.send("2/4")
+  key = each(escape, "u", "x", "n")
+  expect player.press(key).contains("New best!") == (key == escape)
+  expect not player.press(escape).contains("New best!")
+}
+
+test "a tie keeps the earlier best, and so do undo and starting over" {
+  var player = Player(6)
+  player.send("3/3 2/4 2/2")
+  earlier = copy player.app.game.played.pulses
+  _ = player.press(each("uuu", "x"))
+  player.send("2/4 3/3 2/3")
+  screen = player.watch()
+  expect screen.contains("Solved in 3 pulses!") and not screen.contains("New best!")
+  _ = player.press("uxb")
+  player.expect_replay("Best", earlier)
+}
+
 test "the rules fit on the screen" {
   var player = Player()
   expect player.press("").contains("Press ? for the rules.")
@@ -404,6 +448,7 @@ const all_keys: List<Text> = [
   "u",
   "x",
   "r",
+  "b",
   "h",
   "s",
   "n",
