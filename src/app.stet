@@ -97,7 +97,7 @@ pub fn App.tick(edit self) {
 
 // The player's replay opens at their latest pulse, and the others at their first.
 pub fn App.open_replay(edit self, source: Source) {
-  claim @game == old @game
+  claim if source is :hidden { @game.is_helped(old @game) } else { @game == old @game }
   claim match source {
     :played => @game.played.pulses.is_empty()
       or (@mode is :replaying(replay, :played) and replay.index == @game.played.pulses.size - 1)
@@ -108,7 +108,10 @@ pub fn App.open_replay(edit self, source: Source) {
   match source {
     :played if @game.played.pulses.is_empty() => @notice = :nothing_to_replay
     :played => @mode = :replaying(Replay.of_last(@game.played), source)
-    :hidden => @mode = :replaying(Replay(@game.puzzle.hidden, 0), source)
+    :hidden => {
+      @game.note_help()
+      @mode = :replaying(Replay(@game.puzzle.hidden, 0), source)
+    }
     :best => if @game.best is some(best) {
       @mode = :replaying(Replay(best.trail, 0), source)
     } else {
@@ -227,7 +230,7 @@ pub fn undo_reverses_restart(app: App) -> Bool {
 
 // Aims the pulse to send next, or says how many to undo.
 pub fn App.give_hint(edit self) {
-  claim @game == old @game
+  claim if (old @game).is_solved() { @game == old @game } else { @game.is_helped(old @game) }
   claim if not @game.is_solved() {
     @notice == :hint(@game.hint()) and @aim == (@game.hint().pulse() else old @aim)
   }
@@ -237,6 +240,7 @@ pub fn App.give_hint(edit self) {
     return
   }
 
+  @game.note_help()
   hint = @game.hint()
   if hint.pulse() is some(pulse) { @aim_at(pulse.vent, pulse.strength) }
   @notice = :hint(hint)

@@ -8,7 +8,7 @@ import ./puzzle { Puzzle }
 import ./trail { Trail }
 
 // The player's solution with the fewest pulses.
-pub data Best { trail: Trail }
+pub data Best { trail: Trail, had_help: Bool }
 
 pub type Game {
   pub readonly puzzle: Puzzle,
@@ -16,6 +16,8 @@ pub type Game {
   // What was played before starting over, for as long as undo can bring it back.
   pub readonly dropped: Trail? = none,
   pub readonly best: Best? = none,
+  // True once the player has had a hint, or has watched the hidden pulses.
+  pub readonly has_had_help: Bool = false,
 }
   // The player starts from the bed that the hidden pulses solve.
   claim @played.start() == @puzzle.hidden.start()
@@ -33,6 +35,10 @@ pub type Game {
 
   claim every method { @keeps_best_of(old self) }
 
+  // Nothing but help counts as help, and it's never forgotten.
+  claim every method except [note_help] { @has_had_help == old @has_had_help }
+  claim if @best is some(best) and best.had_help { @has_had_help }
+
 // True if the best is the one that it was before, or a shorter one.
 pub spec fn Game.keeps_best_of(self, before: Game) -> Bool {
   earlier = before.best else return true
@@ -41,7 +47,7 @@ pub spec fn Game.keeps_best_of(self, before: Game) -> Bool {
 
 pub fn Game.new(take puzzle: Puzzle) -> Game {
   claim result.puzzle == old puzzle and result.played.pulses.is_empty() and result.dropped is none
-  claim result.best is none
+  claim result.best is none and not result.has_had_help
 
   played = Trail(puzzle.hidden.start())
   Game { puzzle, played }
@@ -71,7 +77,7 @@ pub fn Game.fire(edit self, pulse: Pulse) {
 
   // A solution becomes the best unless an earlier one was as short.
   claim if succeeds and @is_solved() and not (old self).has_best_within(@played.pulses.size) {
-    @best is some(best) and best.trail == @played
+    @best is some(best) and best.trail == @played and best.had_help == @has_had_help
   } else {
     @best == old @best
   }
@@ -81,7 +87,7 @@ pub fn Game.fire(edit self, pulse: Pulse) {
   @played.run(pulse)
   @dropped = none
   if @is_solved() and (@best is not some(best) or @played.pulses.size < best.trail.pulses.size) {
-    @best = Best { trail: @played }
+    @best = Best { trail: @played, had_help: @has_had_help }
   }
 }
 
@@ -112,6 +118,21 @@ pub fn Game.restart(edit self) {
 
   if @played.pulses.is_empty() { return }
   @dropped = replace(edit @played, Trail(@puzzle.hidden.start()))
+}
+
+pub fn Game.note_help(edit self) {
+  claim @is_helped(old self)
+
+  @has_had_help = true
+}
+
+// True if this is the same game as before, but for the player's having had help.
+pub spec fn Game.is_helped(self, before: Game) -> Bool {
+  @has_had_help
+    and @puzzle == before.puzzle
+    and @played == before.played
+    and @dropped == before.dropped
+    and @best == before.best
 }
 
 pub type Hint = finish(Finish) | next_hidden(Pulse) | undo(Size)

@@ -271,7 +271,10 @@ fn board(app: App, bed: Bed, draw_spring: fn(edit Frame)) {
 
 // This goes above the goal, since the heading has no room for it.
 fn standing(edit frame: Frame, app: App) {
-  if app.game.best is some(best) { frame.put(1, 0, "Best {best.trail.pulses.size}", gold) }
+  if app.game.best is some(best) {
+    mark = if best.had_help { " with help" } else { "" }
+    frame.put(1, 0, "Best {best.trail.pulses.size}{mark}", gold)
+  }
 }
 
 // The goal's ticks don't change until the pulse has settled.

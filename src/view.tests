@@ -404,6 +404,35 @@ test "a tie keeps the earlier best, and so do undo and starting over" {
   player.expect_replay("Best", earlier)
 }
 
+test "help marks a later best, but not an earlier one" {
+  var player = Player(3)
+  player.send("1/1 4/1 4/1")
+  expect player.watch().contains("Best 3\n")
+  expect player.press("x" + each("h", "s{escape}") + "np").contains("Best 3\n")
+  player.send("4/1 4/1")
+  screen = player.watch()
+  expect screen.contains("Best 2 with help\n") and screen.contains("★ ★ ★")
+}
+
+test "a refused hint isn't help, nor is a replay of one's own, and a tie isn't marked" {
+  var player = Player(3)
+  player.send("1/1 4/1 4/1")
+  expect player.press("h").contains("The spring is at rest.")
+  _ = player.press("r{escape}b{escape}?{escape}x")
+  player.send("4/1 4/1")
+  expect player.watch().contains("Best 2\n")
+  _ = player.press("s{escape}x")
+  player.send("4/1 4/1")
+  expect player.watch().contains("Best 2\n")
+}
+
+test "help on one puzzle doesn't mark another" {
+  var player = Player(2)
+  _ = player.press("hn")
+  player.send("4/1 4/1")
+  expect player.watch().contains("Best 2\n")
+}
+
 test "the rules fit on the screen" {
   var player = Player()
   expect player.press("").contains("Press ? for the rules.")
