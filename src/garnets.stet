@@ -11,6 +11,14 @@ import ./puzzle { Puzzle, buries_garnet }
 pub data Recipe { width: Size, depth: Size, garnets: Size, pulses: Size }
   where 0 < garnets <= width and 2 <= depth <= rim
 
+pub fn Recipe.title(self) -> Text {
+  match @garnets {
+    1 => "Lone Garnet"
+    2 => "Twin Garnets"
+    else => "Garnet Seam"
+  }
+}
+
 const sands = Grain.all.filter(grain => grain != :garnet)
 
 // Of this many puzzles, the one with the fewest solutions is kept.
@@ -34,13 +42,7 @@ fn draft(recipe: Recipe, edit rng: Rng) -> (Puzzle, Size)? {
   if not ways_up(bed, recipe.pulses - 1).is_empty() { return none }
 
   ways = ways_up(bed, recipe.pulses)
-  title = match recipe.garnets {
-    1 => "Lone Garnet"
-    2 => "Twin Garnets"
-    else => "Garnet Seam"
-  }
-
-  (try Puzzle.from_pulses(title, :garnets, bed, try ways.first()), ways.size)
+  (try Puzzle.from_pulses(recipe.title(), :garnets, bed, try ways.first()), ways.size)
 }
 
 // Returns a level bed of mixed sand, with a garnet inside each of some neighboring columns.

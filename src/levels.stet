@@ -43,20 +43,37 @@ fn make_or_spare(level: Level, tries: Size) -> Puzzle {
 
 fn has_garnets(level: Level) -> Bool { level % 3 == 0 }
 
+// What a puzzle's maker is asked for.
+type Plan = bands(pattern: Pattern, width: Size, pulses: Size) | garnets(Recipe)
+
 fn make(level: Level, tries: Size) -> Puzzle? {
   var rng = random.new(level)
-  if has_garnets(level) {
-    garnets.make(garnet_recipes[min(level / 3, garnet_recipes.size) - 1], tries, edit rng)
-  } else {
-    band_puzzle(level - level / 3 - 1, tries, edit rng)
+  match plan_at(level) {
+    :bands(pattern, width, pulses) => bands.make(pattern, width, pulses, tries, edit rng)
+    :garnets(recipe) => garnets.make(recipe, tries, edit rng)
   }
 }
 
-// `stage` is how many puzzles of bands come before this one.
-fn band_puzzle(stage: Int, tries: Size, edit rng: random.Rng) -> Puzzle? {
+fn plan_at(level: Level) -> Plan {
+  if has_garnets(level) {
+    return :garnets(garnet_recipes[min(level / 3, garnet_recipes.size) - 1])
+  }
+
+  // This many puzzles of bands come before this one.
+  stage = level - level / 3 - 1
+
   // The first pattern is too small for more than a pulse or two, so it isn't used again.
   pattern = Pattern.all[if stage == 0 { 0 } else { 1 + (stage - 1) % (Pattern.all.size - 1) }]
   growth = stage.ceil_div(2)
-  width = min(3 + growth, max_width)
-  bands.make(pattern, width, min(1 + growth, max_band_pulses), tries, edit rng)
+  :bands(pattern, min(3 + growth, max_width), min(1 + growth, max_band_pulses))
+}
+
+pub data Outline { title: Text, par: Size }
+
+// Gives a puzzle's title and par without making it, which would take up to 20 ms.
+pub fn outline_at(level: Level) -> Outline {
+  match plan_at(level) {
+    :bands(pattern, _, pulses) => Outline { title: pattern.title, par: pulses }
+    :garnets(recipe) => Outline { title: recipe.title(), par: recipe.pulses }
+  }
 }

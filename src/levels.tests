@@ -15,6 +15,16 @@ test "any number gives a puzzle that can be solved, and the same one each time" 
   expect puzzle == puzzle_at(level)
 }
 
+fn outline_of(puzzle: Puzzle) -> Outline { Outline { title: puzzle.title, par: puzzle.par() } }
+
+test "an outline has its puzzle's title and par" (level: Level) {
+  expect outline_at(level) == outline_of(puzzle_at(level))
+}
+
+test "so does that of every early puzzle, while the patterns and pars are changing" {
+  for level in 1..=30 { expect outline_at(level) == outline_of(puzzle_at(level)) }
+}
+
 test "the first hundred puzzles, and the very last, can be solved" {
   for level in 1..=100 { expect is_solved_by_hidden_pulses(puzzle_at(level)) }
   expect is_solved_by_hidden_pulses(puzzle_at(Int.max_value()))
