@@ -1,6 +1,7 @@
 // The state of the interface, and what the player can do to it. It knows nothing about the screen.
 import ./game { Game, Hint, Refusal }
 import ./levels { Level, puzzle_at }
+import ./progress { Progress }
 import ./pulse { Pulse, Strength }
 import ./replay { Control, Replay }
 
@@ -22,6 +23,7 @@ pub type Mode =
   | settling(Replay)
   | replaying(Replay, Source)
   | reading_rules
+  | browsing(selected: Level)
 
 pub type App {
   pub readonly level: Level,
@@ -45,17 +47,25 @@ pub type App {
     :settling(replay) | :replaying(replay, :played) => replay.trail == @game.played
     :replaying(replay, :hidden) => replay.trail == @game.puzzle.hidden
     :replaying(replay, :best) => @game.best is some(best) and replay.trail == best.trail
-    :aiming | :reading_rules => true
+    :aiming | :reading_rules | :browsing(_) => true
   }
 
   // Whatever the player does, the puzzles that they aren't playing stay as they were left.
-  claim every method except [change_puzzle] {
+  claim every method except [change_puzzle, open_puzzle] {
     @level == old @level and identical(@shelved, old @shelved)
   }
 
 // The game of the puzzle with this number, if that has been opened.
 pub spec fn App.game_at(self, level: Level) -> Game? {
   if level == @level { @game } else { @shelved.get(level)?.value }
+}
+
+// The puzzles that the player may have made progress on.
+pub fn App.known_levels(self) -> List<Level> { @shelved.keys() + [@level] }
+
+pub fn App.progress_at(self, level: Level) -> Progress {
+  if level == @level { return @game.progress() }
+  if @shelved.get(level) is some(left) { left.progress() } else { Progress {} }
 }
 
 pub fn App.new(level: Level) -> App {
@@ -81,7 +91,7 @@ pub fn App.dismiss(edit self) {
 // How long each shot stays on the screen, or none if nothing is moving.
 pub fn App.pace(self) -> Duration? {
   match @mode {
-    :aiming | :reading_rules => none
+    :aiming | :reading_rules | :browsing(_) => none
     :settling(_) => 30ms
     :replaying(replay, _) if replay.is_paused or replay.is_finished() => none
     :replaying(replay, _) => if replay.shot().phase.is_one_shot() { 900ms } else { 300ms }
@@ -133,6 +143,22 @@ pub fn App.open_rules(edit self) {
   claim @game == old @game
 
   @mode = :reading_rules
+}
+
+pub fn App.open_list(edit self) {
+  claim @game == old @game and @mode == :browsing(@level)
+
+  @mode = :browsing(@level)
+}
+
+// Moves this many puzzles down or up the list, or as far as it goes.
+pub fn App.move_selection(edit self, offset: Int) {
+  claim @game == old @game
+  claim if (old @mode) is :browsing(before) {
+    @mode is :browsing(selected) and selected == max(1, min(before + offset, Int.max_value()))
+  }
+
+  if @mode is :browsing(selected) { @mode = :browsing(max(selected.saturating_add(offset), 1)) }
 }
 
 pub fn App.resume(edit self) {
@@ -261,7 +287,19 @@ pub fn App.change_puzzle(edit self, offset: Int) {
   }
 
   number = @level.checked_add(offset) else return
-  level = Level.of(number) else return
+  @open_puzzle(Level.of(number) else return)
+}
+
+pub fn App.open_puzzle(edit self, level: Level) {
+  claim @level == level
+  claim every other: Level {
+    if (old self).game_at(other) is some(left) { @game_at(other) == left }
+  }
+
+  claim if (old self).game_at(level) is none {
+    @game.played.pulses.is_empty() and @game.dropped is none
+  }
+
   @shelved[@level] = Frozen.of(@game)
   @game = if @shelved.swap_remove(level) is some(left) { left } else { Game(puzzle_at(level)) }
   @level = level

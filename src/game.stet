@@ -3,6 +3,7 @@ part proofs/hints
 
 import ./bed { Bed }
 import ./finish { Finish, begins_finish, can_finish, more_will_do, near_finish }
+import ./progress { Progress, Solution }
 import ./pulse { Pulse }
 import ./puzzle { Puzzle }
 import ./trail { Trail }
@@ -200,16 +201,21 @@ fn Game.way_back(self) -> WayBack {
 pub const max_stars = 3
 
 // Three for par or better, two for up to two pulses more, and one for any other solution.
+pub fn stars_for(pulses: Size, par: Size) -> Size {
+  if pulses <= par { max_stars } else if pulses - par <= 2 { 2 } else { 1 }
+}
+
 pub fn Game.stars(self) -> Size {
-  over_par = @played.pulses.size - @puzzle.par()
-  if not @is_solved() {
-    0
-  } else if over_par <= 0 {
-    max_stars
-  } else if over_par <= 2 {
-    2
-  } else {
-    1
+  if @is_solved() { stars_for(@played.pulses.size, @puzzle.par()) } else { 0 }
+}
+
+pub fn Game.progress(self) -> Progress {
+  Progress {
+    played: @played.pulses,
+    is_solved: @is_solved(),
+    dropped: if @dropped is some(attempt) { attempt.pulses } else { [] },
+    best: @best.map(best => Solution { pulses: best.trail.pulses, had_help: best.had_help }),
+    has_had_help: @has_had_help,
   }
 }
 

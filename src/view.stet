@@ -3,9 +3,11 @@ import extra/term_ui as ui
 import extra/tui { Frame, Run, Style }
 import ./app { App, Notice, Source }
 import ./bed { Bed }
+import ./catalog
 import ./film { Phase }
 import ./game { Game, max_stars }
 import ./help
+import ./levels { Level }
 import ./paint
 import ./pulse { Pulse, max_strength }
 import ./replay { Replay }
@@ -43,12 +45,14 @@ fn show_game(edit app: App) {
     :settling(replay) => settling_screen(app, replay)
     :replaying(replay, source) => replay_screen(app, replay, source)
     :reading_rules => rules_screen(app)
+    :browsing(selected) => list_screen(app, selected)
   }
 
   match app.mode {
     :aiming | :settling(_) => play_keys(edit app)
     :replaying(_, _) => replay_keys(edit app)
     :reading_rules => rules_keys(edit app)
+    :browsing(selected) => list_keys(edit app, selected)
   }
 }
 
@@ -104,6 +108,7 @@ fn play_key_lines() {
     ("h", "hint"),
     ("s", "solution"),
     ("n/p", "next/previous"),
+    ("l", "list"),
     ("?", "rules"),
     ("q", "quit"),
   ])
@@ -124,6 +129,7 @@ fn play_keys(edit app: App) {
   if ui.is_pressed(:char('x')) { app.restart() }
   if ui.is_pressed(:char('n')) { app.change_puzzle(1) }
   if ui.is_pressed(:char('p')) { app.change_puzzle(-1) }
+  if ui.is_pressed(:char('l')) { app.open_list() }
   if ui.is_pressed(:char('r')) { app.open_replay(:played) }
   if ui.is_pressed(:char('b')) { app.open_replay(:best) }
   if ui.is_pressed(:char('h')) { app.give_hint() }
@@ -171,6 +177,25 @@ fn rules_screen(app: App) {
 
 fn rules_keys(edit app: App) {
   if ui.is_pressed(:escape) or ui.is_pressed(:enter) or ui.is_pressed(:char('?')) { app.resume() }
+}
+
+fn list_screen(app: App, selected: Level) {
+  heading_with("Puzzles", catalog.totals(app))
+  ui.column(height: :fixed(paint.spring_rows + 3), padding: (0, 1), () => {
+    catalog.page(app, selected)
+  })
+
+  key_line([("↑↓", "select"), ("←→", "page"), ("Enter", "open")])
+  key_line([("Esc", "back to the puzzle"), ("q", "quit")])
+}
+
+fn list_keys(edit app: App, selected: Level) {
+  if ui.is_pressed(:up) { app.move_selection(-1) }
+  if ui.is_pressed(:down) { app.move_selection(1) }
+  if ui.is_pressed(:left) { app.move_selection(-catalog.page_size) }
+  if ui.is_pressed(:right) { app.move_selection(catalog.page_size) }
+  if ui.is_pressed(:enter) { app.open_puzzle(selected) }
+  if ui.is_pressed(:escape) { app.resume() }
 }
 
 fn caption(phase: Phase) -> Text {
@@ -243,9 +268,17 @@ fn notice_text(notice: Notice) -> Text {
 }
 
 fn heading(app: App, status: Str) {
-  ui.row(gap: 3, () => {
-    ui.label("Sand in the Spring", style: accent)
-    ui.label("Puzzle {app.level}: {app.game.puzzle.title}", width: :fill)
+  heading_with("Puzzle {app.level}: {app.game.puzzle.title}", status)
+}
+
+// The game's name gives way to a long number.
+fn heading_with(subject: Str, status: Str) {
+  name = "Sand in the Spring"
+  gap = 3
+  has_room = name.size + gap + subject.size + gap + status.size <= screen_columns - 2
+  ui.row(gap: gap, () => {
+    if has_room { ui.label(name, style: accent) }
+    ui.label(subject, width: :fill)
     ui.label(status)
   })
 

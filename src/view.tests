@@ -433,6 +433,95 @@ test "help on one puzzle doesn't mark another" {
   expect player.watch().contains("Best 2\n")
 }
 
+// The rows of the list, with one space between words.
+fn rows_on(screen: Str) -> List<Text> {
+  screen.lines().filter(line => line.contains(" par ")).map(line => line.words().list().join(" "))
+}
+
+fn selected_on(screen: Str) -> Int? {
+  [row] = rows_on(screen).filter(row => row.starts_with(">")) else return none
+  (try row[1..].words().first()).to_int()
+}
+
+test "the list's selection moves by one or by a page, and stops at the first puzzle" {
+  var player = Player()
+  expect player.press("").contains("l list")
+  expect selected_on(player.press("l{up}{left}")) == 1
+  expect selected_on(player.press(right)) == 16
+  screen = player.press(up)
+  expect selected_on(screen) == 15 and rows_on(screen).size == 15
+  expect rows_on(screen)[0] == "1 First Light par 1"
+  expect selected_on(player.press(left)) == 1
+  expect player.press(down + escape).contains("Puzzle 1: First Light")
+  expect player.press("l{right}{down}\r").contains("Puzzle 17: Water Lily")
+  expect selected_on(player.press("l")) == 17
+}
+
+test "the last page has seven puzzles, and the selection stops at the last" {
+  var player = Player(Int.max_value())
+  rows = rows_on(player.press("l"))
+  expect rows.size == 7 and rows[0].starts_with("9223372036854775801 ")
+  expect selected_on(player.press(each(down, right, up + right))) == Int.max_value()
+}
+
+test "the list gives each best and what's in progress, and the totals are on every page" {
+  var player = Player()
+  player.send("2/2 2/4 1/1 3/1")
+  _ = player.press("n")
+  player.send("4/3 2/5")
+  _ = player.press("unh")
+  player.send("1/1 4/1 4/1")
+  _ = player.press("xn")
+  player.send("1/1")
+  _ = player.press("n")
+  player.send("1/1")
+  _ = player.press("xl{right}{up}{up}{up}\r")
+  player.send("3/2 7/3 5/5 2/5")
+
+  second_page = player.press("l")
+  expect rows_on(second_page)[1] == "> 17 Water Lily par 7 ★★★ 4, under par"
+  first_page = player.press(left)
+  expect rows_on(first_page)[..5] == [
+    "1 First Light par 1 ★☆☆ 4",
+    "> 2 Shoreline par 2 ★★★ 2, in progress",
+    "3 Lone Garnet par 2 ★★☆ 3 with help",
+    "4 Water Lily par 2 in progress",
+    "5 Dunes par 3",
+  ]
+
+  for screen in [first_page, second_page, player.press(right + right)] {
+    expect screen.lines()[0].ends_with("Solved 4   Stars 9")
+  }
+}
+
+test "Esc leaves the list with the game and the aim as they were" {
+  var player = Player(2)
+  before = player.press("4{up} {escape}")
+  expect player.press("l{down}{right}{escape}") == before
+}
+
+test "every screen fits at the largest numbers" {
+  var player = Player(Int.max_value() - each(0..3))
+  for keys in [
+    "",
+    "s",
+    escape,
+    "h ".repeat(8),
+    escape,
+    "r",
+    escape,
+    "b",
+    escape,
+    "?",
+    escape,
+    "l",
+  ] {
+    screen = player.press(keys)
+    expect screen.contains("q quit") and screen.contains("{player.app.level}")
+    expect not screen.contains("…")
+  }
+}
+
 test "the rules fit on the screen" {
   var player = Player()
   expect player.press("").contains("Press ? for the rules.")
@@ -455,7 +544,7 @@ test "on any terminal with colors, all that's drawn can be seen" {
 
   // Between them, these two have both kinds of goal and every kind of grain.
   var player = Player(each(2, 3))
-  for keys in ["", "?", escape, "h ", escape, "h ", escape, "s"] {
+  for keys in ["", "?", escape, "h ", escape, "h ", escape, "l", escape, "s"] {
     expect invisible_on(shown_in(palette, player.look_after(keys))) == []
   }
 
@@ -482,6 +571,7 @@ const all_keys: List<Text> = [
   "s",
   "n",
   "p",
+  "l",
   "?",
 ]
 
@@ -497,8 +587,8 @@ test "any keys at any time leave a whole screen" (steps: [(u8, Bool); 30]) {
 type TooSmall = (u8, u8) where it.0 < 80 or it.1 < 24
 
 test "nothing changes while the game can't be seen" (size: TooSmall, choices: [u8; 8]) {
-  // The player is aiming, watching a pulse, in a replay of either kind, or reading the rules.
-  for opening in ["h h", "h ", "h r", "s", "?"] {
+  // The player is aiming, watching a pulse, in a replay, reading the rules, or in the list.
+  for opening in ["h h", "h ", "h r", "s", "?", "l"] {
     var player = Player(2)
     screen = player.press(opening)
     before = copy player.app
@@ -663,6 +753,7 @@ type Move = send(Pulse) | undo | start_over | next | previous | hint | replay | 
 table Diversion | keys: Str {
   solution      | "s\x1b[B uxnp1\x1b"
   rules         | "? uxnp1\x1b"
+  list          | "l\x1b[B\x1b[C uxnp1\x1b"
 }
 
 // The game as a player would keep it on paper: for each puzzle, the beds that it has been through,
