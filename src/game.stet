@@ -1,7 +1,7 @@
 // The play on one puzzle.
 part proofs/hints
 
-import ./bed { Bed }
+import ./bed { Bed, lifting_nothing_changes_nothing }
 import ./finish { Finish, begins_finish, can_finish, more_will_do, near_finish }
 import ./progress { Progress, Solution }
 import ./pulse { Pulse }
@@ -20,21 +20,25 @@ pub type Game {
   // True once the player has had a hint, or has watched the hidden pulses.
   pub readonly has_had_help: Bool = false,
 }
-  // The player starts from the bed that the hidden pulses solve.
-  claim @played.start() == @puzzle.hidden.start()
+  // The player starts from the bed that the hidden pulses solve, and gets on only by fair pulses.
+  claim @puzzle.allows(@played)
   claim every method { @puzzle == old @puzzle }
 
   // Bringing an attempt back never costs the player a pulse that they've sent since.
   claim if @dropped is some(attempt) {
-    @played.pulses.is_empty() and attempt.start() == @puzzle.hidden.start()
+    @played.pulses.is_empty() and not attempt.pulses.is_empty() and @puzzle.allows(attempt)
   }
 
   // A best really solves the puzzle, and never gets worse.
   claim if @best is some(best) {
-    best.trail.start() == @puzzle.hidden.start() and @puzzle.goal.is_met(best.trail.end())
+    @puzzle.allows(best.trail) and @puzzle.goal.is_met(best.trail.end())
   }
 
   claim every method { @keeps_best_of(old self) }
+
+  // No solution goes unrecorded.
+  claim is_recorded(@puzzle, @played, @best)
+  claim if @dropped is some(attempt) { is_recorded(@puzzle, attempt, @best) }
 
   // Nothing but help counts as help, and it's never forgotten.
   claim every method except [note_help] { @has_had_help == old @has_had_help }
@@ -44,6 +48,12 @@ pub type Game {
 pub spec fn Game.keeps_best_of(self, before: Game) -> Bool {
   earlier = before.best else return true
   @best is some(best) and (best == earlier or best.trail.pulses.size < earlier.trail.pulses.size)
+}
+
+// True unless the trail is a solution that beats this best.
+fn is_recorded(puzzle: Puzzle, trail: Trail, best: Best?) -> Bool {
+  not puzzle.goal.is_met(trail.end())
+    or (best is some(kept) and kept.trail.pulses.size <= trail.pulses.size)
 }
 
 pub fn Game.new(take puzzle: Puzzle) -> Game {
@@ -87,7 +97,7 @@ pub fn Game.fire(edit self, pulse: Pulse) {
   if @bed().columns[pulse.vent].is_empty() { fail Refusal.nothing_to_lift }
   @played.run(pulse)
   @dropped = none
-  if @is_solved() and (@best is not some(best) or @played.pulses.size < best.trail.pulses.size) {
+  if not is_recorded(@puzzle, @played, @best) {
     @best = Best { trail: @played, had_help: @has_had_help }
   }
 }
@@ -159,9 +169,16 @@ pub fn Game.hint(self) -> Hint {
     :undo(count) => count > 0 and count == @way_back().undos
   }
 
-  claim if result.pulse() is some(pulse) { pulse.vent < @bed().width() }
+  claim if result.pulse() is some(pulse) {
+    pulse.vent < @bed().width() and not @bed().columns[pulse.vent].is_empty()
+  }
 
-  if near_finish(@puzzle.goal, @bed()) is some(finish) { return :finish(finish) }
+  if near_finish(@puzzle.goal, @bed()) is some(finish) {
+    // A pulse that changed nothing couldn't begin a shortest finish.
+    proof lifting_nothing_changes_nothing(@bed(), finish.first)
+    return :finish(finish)
+  }
+
   way = @way_back()
   if way.undos == 0 { :next_hidden(way.pulse) } else { :undo(way.undos) }
 }
@@ -217,6 +234,37 @@ pub fn Game.progress(self) -> Progress {
     best: @best.map(best => Solution { pulses: best.trail.pulses, had_help: best.had_help }),
     has_had_help: @has_had_help,
   }
+}
+
+// Plays the progress again on the puzzle. Returns none unless a player could have made it.
+pub fn Game.restore(puzzle: Puzzle, progress: Progress) -> Game? {
+  claim if result is some(game) { game.puzzle == puzzle and game.progress() == progress }
+
+  played = try puzzle.play(progress.played)
+  if puzzle.goal.is_met(played.end()) != progress.is_solved { return none }
+
+  var best: Best? = none
+  if progress.best is some(solution) {
+    trail = try puzzle.play(solution.pulses)
+    if not puzzle.goal.is_met(trail.end()) { return none }
+    if solution.had_help and not progress.has_had_help { return none }
+    best = Best { trail, had_help: solution.had_help }
+  }
+
+  var dropped: Trail? = none
+  if not progress.dropped.is_empty() {
+    attempt = try puzzle.play(progress.dropped)
+    if not (played.pulses.is_empty() and is_recorded(puzzle, attempt, best)) { return none }
+    dropped = attempt
+  }
+
+  if not is_recorded(puzzle, played, best) { return none }
+  Game { puzzle, played, dropped, best, has_had_help: progress.has_had_help }
+}
+
+// Any game comes back from its progress exactly as it was.
+pub proof fn progress_restores(game: Game) {
+  claim Game.restore(game.puzzle, game.progress()) == game
 }
 
 // A player who sends the hidden pulses is never refused, and solves the puzzle with three stars.

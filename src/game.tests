@@ -57,3 +57,41 @@ test "hints lead to the goal after any pulses" (level: EarlyLevel, pulses: List<
 
   expect game.is_solved()
 }
+
+type Step = send(Pulse) | undo | restart | help | hint
+
+test "a game comes back from its progress" (level: EarlyLevel, steps: [Step; 12]) {
+  var game = Game(puzzle_at(level))
+  for step in steps {
+    match step {
+      :send(pulse) => game.fire(Pulse { ..pulse, vent: pulse.vent % game.bed().width() }) catch _ {}
+      :undo => game.undo()
+      :restart => game.restart()
+      :help => game.note_help()
+      :hint => if not game.is_solved() and game.hint().pulse() is some(pulse) { game.fire(pulse) }
+    }
+
+    expect Game.restore(game.puzzle, game.progress()) == game
+  }
+}
+
+fn unaided(pulses: [Pulse]) -> Solution { Solution { pulses, had_help: false } }
+
+test "progress that no player could have made is refused" {
+  progress = each(
+    Progress { played: [Pulse { vent: 3, strength: 1 }] },
+    Progress { played: [Pulse { vent: 1, strength: 1 }] },
+    Progress { dropped: [Pulse { vent: 1, strength: 1 }] },
+    Progress { played: [uncover, idle], is_solved: true, best: unaided([uncover]) },
+    Progress { played: [idle], is_solved: true, best: unaided([uncover]) },
+    Progress { played: [idle], dropped: [idle] },
+    Progress { played: [uncover], is_solved: true },
+    Progress { dropped: [uncover], best: unaided([idle, uncover]) },
+    Progress { best: unaided([]) },
+    Progress { best: unaided([idle]) },
+    Progress { best: unaided([uncover, idle]) },
+    Progress { best: Solution { pulses: [uncover], had_help: true } },
+  )
+
+  expect Game.restore(small_game().puzzle, progress) is none
+}

@@ -52,5 +52,34 @@ pub fn Puzzle.from_pulses(
   Puzzle { title, goal, hidden }
 }
 
+// True if a player could have sent these pulses from the first bed, and none would be refused.
+pub spec fn Puzzle.allows(self, trail: Trail) -> Bool {
+  trail.beds[0] == @hidden.beds[0] and every at, pulse in trail.pulses {
+    not @goal.is_met(trail.beds[at]) and not trail.beds[at].columns[pulse.vent].is_empty()
+  }
+}
+
+// Runs the pulses from the first bed. Returns none if a player couldn't have sent them.
+pub fn Puzzle.play(self, pulses: [Pulse]) -> Trail? {
+  claim if result is some(trail) { @allows(trail) and trail.pulses == pulses }
+  claim every sent: Trail {
+    if @allows(sent) and sent.pulses == pulses { result == sent }
+  }
+
+  var trail = Trail(@hidden.start())
+  for at, pulse in pulses {
+    invariant @allows(trail) and trail.pulses == pulses[..at]
+    invariant every sent: Trail {
+      if @allows(sent) and sent.pulses == pulses { trail.beds == sent.beds[..at + 1] }
+    }
+
+    above = try trail.end().columns.get(pulse.vent)
+    if above.is_empty() or @goal.is_met(trail.end()) { return none }
+    trail.run(pulse)
+  }
+
+  trail
+}
+
 // The number of pulses to aim for.
 pub fn Puzzle.par(self) -> Size { @hidden.pulses.size }
