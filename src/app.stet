@@ -35,12 +35,18 @@ pub type App {
   pub readonly notice: Notice? = :welcome,
   // The other puzzles that have been opened, as they were left.
   shelved: Map<Level, Frozen<Game>> = Map(),
+  // What was saved of the rest. Making them all at the start would take seconds.
+  unopened: Map<Level, Frozen<Progress>>,
 }
   claim @aim.vent < @game.played.start().width()
 
   // Every game is of the puzzle that its number gives.
   claim @game.puzzle == puzzle_at(@level)
   claim every level, left in @shelved { left.puzzle == puzzle_at(level) }
+
+  // No puzzle is in two places, so none is counted twice.
+  claim not @shelved.has(@level) and not @unopened.has(@level)
+  claim every level, _ in @shelved { not @unopened.has(level) }
 
   // A pulse that's on show is one of this game's.
   claim match @mode {
@@ -52,7 +58,9 @@ pub type App {
 
   // Whatever the player does, the puzzles that they aren't playing stay as they were left.
   claim every method except [change_puzzle, open_puzzle] {
-    @level == old @level and identical(@shelved, old @shelved)
+    @level == old @level
+      and identical(@shelved, old @shelved)
+      and identical(@unopened, old @unopened)
   }
 
 // The game of the puzzle with this number, if that has been opened.
@@ -61,20 +69,43 @@ pub spec fn App.game_at(self, level: Level) -> Game? {
 }
 
 // The puzzles that the player may have made progress on.
-pub fn App.known_levels(self) -> List<Level> { @shelved.keys() + [@level] }
+pub fn App.known_levels(self) -> List<Level> { @unopened.keys() + @shelved.keys() + [@level] }
 
 pub fn App.progress_at(self, level: Level) -> Progress {
   if level == @level { return @game.progress() }
-  if @shelved.get(level) is some(left) { left.progress() } else { Progress {} }
+  if @shelved.get(level) is some(left) { return left.progress() }
+  @unopened.get(level)?.value else Progress {}
 }
 
-pub fn App.new(level: Level) -> App {
-  claim result.level == level
-    and result.game.played.pulses.is_empty()
-    and result.game.dropped is none
+pub fn App.new(level: Level, take saved: Map<Level, Frozen<Progress>> = Map()) -> App {
+  claim result.level == level and is_reopened(result.game, (old saved).get(level)?.value)
+  claim every other: Level {
+    other == level or result.unopened.get(other) == (old saved).get(other)
+  }
 
-  game = Game(puzzle_at(level))
-  App { level, aim: first_aim(game), game }
+  game = reopen(level, saved.swap_remove(level)?.value)
+  notice: Notice? = if game.is_solved() { none } else { :welcome }
+  App { level, aim: first_aim(game), game, notice, unopened: saved }
+}
+
+fn reopen(level: Level, saved: Progress?) -> Game {
+  claim result.puzzle == puzzle_at(level) and is_reopened(result, saved)
+
+  puzzle = puzzle_at(level)
+  if saved is some(progress) and Game.restore(puzzle, progress) is some(game) { return game }
+  Game(puzzle)
+}
+
+// True if it's the game that was saved. If no game could have left that save, it has to be new.
+spec fn is_reopened(game: Game, saved: Progress?) -> Bool {
+  if saved is some(progress) and Game.restore(game.puzzle, progress) is some(restored) {
+    game == restored
+  } else {
+    game.played.pulses.is_empty()
+      and game.dropped is none
+      and game.best is none
+      and not game.has_had_help
+  }
 }
 
 fn first_aim(game: Game) -> Pulse { Pulse { vent: game.bed().width() / 2, strength: 1 } }
@@ -277,13 +308,13 @@ pub fn App.change_puzzle(edit self, offset: Int) {
   claim @level
     == if 1 <= old @level + offset <= Int.max_value() { old @level + offset } else { old @level }
 
-  // Every puzzle that has been opened is as it was left, and a new one starts with no pulses.
+  // Every puzzle that has been opened is as it was left, and any other is as it was saved.
   claim every level: Level {
     if (old self).game_at(level) is some(left) { @game_at(level) == left }
   }
 
   claim if (old self).game_at(@level) is none {
-    @game.played.pulses.is_empty() and @game.dropped is none
+    is_reopened(@game, (old @unopened).get(@level)?.value)
   }
 
   number = @level.checked_add(offset) else return
@@ -297,11 +328,16 @@ pub fn App.open_puzzle(edit self, level: Level) {
   }
 
   claim if (old self).game_at(level) is none {
-    @game.played.pulses.is_empty() and @game.dropped is none
+    is_reopened(@game, (old @unopened).get(level)?.value)
+  }
+
+  claim every other: Level {
+    other == level or @unopened.get(other) == (old @unopened).get(other)
   }
 
   @shelved[@level] = Frozen.of(@game)
-  @game = if @shelved.swap_remove(level) is some(left) { left } else { Game(puzzle_at(level)) }
+  saved = @unopened.swap_remove(level)?.value
+  @game = if @shelved.swap_remove(level) is some(left) { left } else { reopen(level, saved) }
   @level = level
   @mode = :aiming
   @aim = first_aim(@game)

@@ -2,6 +2,7 @@
 import ./film { Shot }
 import ./grain { Grain }
 import ./levels { puzzle_at }
+import ./progress { Progress, Solution }
 import ./puzzle { Goal }
 import ./sight { aimed, invisible_on, moving, palettes, picture_on, shown_in, spring_on, still }
 import ./sketch { bed_of }
@@ -16,6 +17,12 @@ type Player { app: App, session: ui.Session }
 
 fn Player.new(level: Int = 1) -> Player {
   Player { app: App(level), session: ui.Session((80, 24)) }
+}
+
+// Starts again from nothing but the progress on each puzzle.
+fn Player.reopen(edit self) {
+  saved = Map.of(@app.known_levels(), level => (level, Frozen.of(@app.progress_at(level))))
+  self = Player { app: App(@app.level, saved), session: ui.Session((80, 24)) }
 }
 
 // Returns the text on the screen after these keys are typed.
@@ -522,6 +529,30 @@ test "every screen fits at the largest numbers" {
   }
 }
 
+test "the list is the same for puzzles that haven't been opened since they were saved" {
+  var player = Player()
+  player.send("2/4")
+  _ = player.press("n")
+  player.send("4/3 2/5")
+  before = player.press("unh h nl")
+  player.reopen()
+  expect player.press("l") == before and before.contains("Solved 3   Stars 9")
+  expect player.press("{escape}pppnnnl") == before
+}
+
+test "the fullest rows fit, however long their numbers" {
+  // These are made up, and the list takes them on trust.
+  last = each(15, 999_999_990, 1_000_000_005, Int.max_value() - 7)
+  count = each(1, 1000)
+  pulse = Pulse { vent: 0, strength: 1 }
+  best = Solution { pulses: List.filled(count, pulse), had_help: true }
+  progress = Frozen.of(Progress { played: [pulse], best, has_had_help: true })
+  saved = Map.of_pairs(List.filled_by(15, at => (Level(last - at), progress)))
+  var player = Player { app: App(last + 1, saved), session: ui.Session((80, 24)) }
+  rows = rows_on(player.press("l{up}"))
+  expect rows.size == 15 and rows.all(row => row.ends_with(", in progress"))
+}
+
 test "the rules fit on the screen" {
   var player = Player()
   expect player.press("").contains("Press ? for the rules.")
@@ -747,7 +778,16 @@ test "a pulse is drawn truly as it's sent, and the goal waits for it to settle" 
   expect spring_on(frame) == still(bed_of("Sc|Sc|Sc").columns) and progress_on(frame) == ["✓", "✓"]
 }
 
-type Move = send(Pulse) | undo | start_over | next | previous | hint | replay | look(Diversion)
+type Move =
+  | send(Pulse)
+  | undo
+  | start_over
+  | next
+  | previous
+  | hint
+  | replay
+  | look(Diversion)
+  | reopen
 
 // Each of these opens something, presses the keys that would change a game, and closes it.
 table Diversion | keys: Str {
@@ -804,6 +844,7 @@ fn Notebook.play(edit self, move: Move, goal: Goal) -> Text {
     :hint => "h"
     :replay => "r{escape}"
     :look(diversion) => diversion.keys
+    :reopen => ""
   }
 }
 
@@ -811,6 +852,7 @@ fn expect_as_noted(moves: [Move]) {
   var player = Player(2), notebook = Notebook { level: 2 }
   notebook.open(2)
   for move in moves {
+    if move is :reopen { player.reopen() }
     _ = player.press(notebook.play(move, player.app.game.puzzle.goal))
 
     // Esc does nothing but skip to the end of a pulse.
@@ -845,7 +887,7 @@ test "each puzzle keeps its own pulses to undo" {
 test "each puzzle keeps its own dropped attempt, whatever is looked at in between" {
   first: Move = :send(Pulse { vent: 1, strength: 2 })
   second: Move = :send(Pulse { vent: 3, strength: 3 })
-  between: Move = each(:hint, :replay, :look(:solution), :look(:rules), :start_over)
+  between: Move = each(:hint, :replay, :look(:solution), :look(:rules), :start_over, :reopen)
   dropping: List<Move> = [first, second, :start_over, :next, first, :start_over]
   expect_as_noted(
     dropping + [:previous, between, :undo, :undo, :next, between, :undo, :undo, :undo]
