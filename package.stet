@@ -2,7 +2,9 @@ stet 55 sha384:26ddffcae810c9e652173bd82c143449b901fbec22662ef3d37be99e9c436ea6b
 
 // All that this program may access. If its code needs more, stet check says what to add.
 limits src/main.stet
+  may edit $XDG_STATE_HOME/sand, $HOME/.local/state/sand
   may run nothing
+  only src/saves, test/run may use files
 
   // A number has to keep its puzzle, and `random` doesn't promise that these keep their results.
   nobody may use random.Rng.between, random.Rng.weighted

@@ -33,6 +33,7 @@ pub type App {
   pub readonly aim: Pulse,
   // The answer to the player's last key, if it needed one.
   pub readonly notice: Notice? = :welcome,
+  pub readonly is_saving: Bool = true,
   // The other puzzles that have been opened, as they were left.
   shelved: Map<Level, Frozen<Game>> = Map(),
   // What was saved of the rest. Making them all at the start would take seconds.
@@ -117,6 +118,12 @@ pub fn App.dismiss(edit self) {
 
   if @mode is :aiming { @notice = none }
   if @mode is :settling(_) { @mode = :aiming }
+}
+
+pub fn App.report_saving(edit self, is_saving: Bool) {
+  claim @game == old @game
+
+  @is_saving = is_saving
 }
 
 // How long each shot stays on the screen, or none if nothing is moving.

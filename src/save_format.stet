@@ -30,3 +30,10 @@ pub fn decode(level: Level, contents: [u8]) -> Progress? {
   save = try bytes.try_decode<Save>(body)
   if save.level == level { save.progress } else { none }
 }
+
+// Which puzzle is open. The newline shows that no digit has been cut off.
+pub fn encode_open(level: Level) -> Text { "{level}\n" }
+
+pub fn decode_open(contents: [u8]) -> Level? {
+  Level.of(try (try contents.strip_suffix("\n")).to_int())
+}

@@ -35,3 +35,9 @@ test "a save is refused if a bit of it changes, or it's cut short" {
 test "a save can't pass for another puzzle's" { expect decode(3, encode(2, sample)) is none }
 
 test "other bytes aren't a save" (contents: List<u8>) { expect decode(2, contents) is none }
+
+test "the open puzzle reads back, unless it's cut short" (level: Level) {
+  text = encode_open(level)
+  expect decode_open(text) == level
+  for size in 0..text.size { expect decode_open(text[..size]) is none }
+}

@@ -14,6 +14,7 @@ import ./replay { Replay }
 
 const accent = Style { color: :cyan, bold: true }
 const gold = Style { color: :yellow, bold: true }
+const warning = Style { color: :red, bold: true }
 const screen_columns = 80
 const screen_rows = 24
 
@@ -308,6 +309,8 @@ fn standing(edit frame: Frame, app: App) {
     mark = if best.had_help { " with help" } else { "" }
     frame.put(1, 0, "Best {best.trail.pulses.size}{mark}", gold)
   }
+
+  if not app.is_saving { frame.put(1, 1, "Not saving", warning) }
 }
 
 // The goal's ticks don't change until the pulse has settled.

@@ -2,6 +2,7 @@
 //
 // Keep this to starting, a key or two and quitting. Test whole screens with a ui.Session.
 import exec
+import io
 import net
 import settings
 import tasks
@@ -15,21 +16,24 @@ fn wait_for(terminal: net.Conn, edit screen: tui.Pane, text: Str) {
   }
 }
 
-// Opens a puzzle, types the keys, waits for `ending` to appear, and quits.
+// Opens a puzzle with no saves, types the keys, waits for `ending` to appear, and quits.
 fn play(puzzle: Int, keys: Str, ending: Str) {
+  io.remove_tree("state")
   program = settings.program("PROGRAM") else panic("PROGRAM isn't set")
   options = exec.Start {
     input: :terminal,
     output: :terminal,
     rows: 24,
     columns: 80,
+    // A script starts in an empty folder, so the player's own saves are never touched.
+    settings: [exec.EnvVar { name: "XDG_STATE_HOME", value: "state" }, exec.unset("HOME")],
     input_permit: exec.any_input(),
   }
 
   :started(child) = exec.start("{program} {puzzle}", options) else panic("it didn't start")
   terminal = Exec.stream(child, :input) else panic("it has no terminal")
   var screen = tui.Pane.new(80, 24, 0)
-  wait_for(terminal, edit screen, "Sand in the Spring")
+  wait_for(terminal, edit screen, "Puzzle {puzzle}:")
   terminal.add(keys.bytes)
   wait_for(terminal, edit screen, ending)
   terminal.add("q".bytes)

@@ -1,0 +1,116 @@
+// Keeps the player's progress on disk. Each puzzle has a file of its own and one more says which is
+// open, so no key changes more than one file, and a file is only ever replaced whole.
+import io
+import settings
+import ./app { App }
+import ./levels { Level }
+import ./progress { Progress }
+import ./save_format
+
+pub type Saves {
+  folder: Path?,
+  // The open puzzle and its progress, when they were last looked at.
+  seen: (Level, Progress)? = none,
+  // The puzzles whose files may differ from what the app has.
+  pending: Set<Level> = Set(),
+  // What's been written as the open puzzle.
+  marked: Level? = none,
+}
+
+const marker_name = "open"
+const puzzle_prefix = "puzzle-"
+
+// Opens the chosen puzzle, or else the one that was open last, with all that was saved.
+pub fn start(chosen: Level?) -> (App, Saves) {
+  var saves = Saves { folder: find_folder() }
+  var app = App(chosen else saves.last_open() else 1, saves.load())
+  saves.keep(edit app)
+  (app, saves)
+}
+
+fn find_folder() -> Path? {
+  (settings.path("XDG_STATE_HOME/sand") catch _ { none })
+    else (settings.path("HOME/.local/state/sand") catch _ { none })
+}
+
+fn Saves.last_open(self) -> Level? {
+  contents = read_file(try @folder, marker_name) catch _ { none }
+  save_format.decode_open(try contents)
+}
+
+// Returns the saves that are intact, and leaves the others pending.
+fn Saves.load(edit self) -> Map<Level, Frozen<Progress>> {
+  var loaded = Map<Level, Frozen<Progress>>()
+  folder = @folder else return loaded
+  for level in saved_levels(folder) catch _ { [] } {
+    contents = read_file(folder, puzzle_name(level)) catch _ { none }
+    if contents is some(saved) and save_format.decode(level, saved) is some(progress) {
+      loaded[level] = Frozen.of(progress)
+    } else {
+      @pending.add(level)
+    }
+  }
+
+  loaded
+}
+
+// If the app has changed since the last call, saves that, and whatever couldn't be saved before.
+pub fn Saves.keep(edit self, edit app: App) {
+  now = (app.level, app.game.progress())
+  if @seen == now { return }
+  @seen = now
+  @pending.add(app.level)
+  app.report_saving(@catch_up(edit app) catch _ { false })
+}
+
+// Returns true if everything is saved. One file that fails doesn't hold up the others.
+fn Saves.catch_up(edit self, edit app: App) -> Bool {
+  folder = @folder else return false
+  if not io.exists(folder) { io.make_private_folders(folder) }
+  for level in @pending.keys() {
+    save_puzzle(app, folder, level) catch _ { continue }
+    @pending.swap_remove(level)
+  }
+
+  @mark_open(app, folder)
+  @pending.is_empty()
+}
+
+type Damaged {}
+
+fn save_puzzle(app: App, folder: Path, level: Level) {
+  name = puzzle_name(level)
+  var before = Progress {}
+  if read_file(folder, name) is some(contents) {
+    before = save_format.decode(level, contents) else fail Damaged {}
+  }
+
+  now = app.progress_at(level)
+  if now != before { io.save("{folder}/{name}", save_format.encode(level, now)) }
+}
+
+// This always writes at the start, which shows at once whether the folder can be written.
+fn Saves.mark_open(edit self, app: App, folder: Path) {
+  if @marked == app.level { return }
+  @marked = none
+  if read_file(folder, marker_name) is some(contents)
+      and save_format.decode_open(contents) is none {
+    fail Damaged {}
+  }
+
+  io.save("{folder}/{marker_name}", save_format.encode_open(app.level))
+  @marked = app.level
+}
+
+fn puzzle_name(level: Level) -> Text { "{puzzle_prefix}{level}" }
+
+fn saved_levels(folder: Path) -> List<Level> {
+  io.list_names(folder).filter_map(name => {
+    Level.of(try (try name.strip_prefix(puzzle_prefix)).to_int())
+  })
+}
+
+// Returns none only if there's no such file.
+fn read_file(folder: Path, name: Str) -> List<u8>? {
+  io.read("{folder}/{name}") catch io.Error { reason: :missing, .. } { none }
+}

@@ -1,0 +1,189 @@
+// These tests run the real main on a simulated machine, so they never touch anyone's own saves.
+import extra/tui { Frame, Pane }
+import server/scenarios { HostProcess, main_host, set_disk_fault, start_command, wait }
+import ./levels { puzzle_at }
+import ./main
+import ./pulse { Pulse }
+import ./sight { aimed, spring_on }
+
+const up = "\x1b[A"
+const down = "\x1b[B"
+const right = "\x1b[C"
+const escape = "\x1b"
+
+fn on_machine(variables: [Str] = ["XDG_STATE_HOME=/state"], scene: fn()) {
+  scenarios.run(
+    main.main,
+    autostart: false,
+    settings: variables + ["COLORTERM=truecolor"],
+    () => scene(),
+  )
+}
+
+// A copy of the program, and its terminal, which has been sent `shown` bytes.
+type Window { process: HostProcess, pane: Pane = Pane.new(80, 24, 0), shown: Size = 0 }
+
+fn Window.new(arguments: Str = "") -> Window {
+  Window { process: start_command(arguments, has_terminal: true) }
+}
+
+fn Window.look(edit self) -> Frame {
+  wait(100ms)
+  output = @process.terminal_output()
+  _ = @pane.push(output.bytes[@shown..])
+  @shown = output.size
+  @pane.frame(0)
+}
+
+fn Window.press(edit self, keys: Str) -> Text {
+  _ = @look()
+  @process.type_text(keys)
+  @look().text()
+}
+
+// Takes pulses that are written as in "3/2 7/3", and skips to the end of the last.
+fn keys_to_send(pulses: Str) -> Text {
+  pulses.words()
+      .map(word => {
+        [some(vent), some(strength)] =
+          word.split('/').map(part => part.to_int()) else panic("no pulse")
+        "{vent}" + down.repeat(4) + up.repeat(strength - 1) + " "
+      })
+      .join("")
+    + escape
+}
+
+fn Window.send(edit self, pulses: Str) -> Text { @press(keys_to_send(pulses)) }
+
+fn Window.quit(edit self) {
+  _ = @press("q")
+  expect @process.wait_for_exit(1s) == 0
+}
+
+// Quits, starts without a number, and returns the screen.
+fn Window.reopen(edit self) -> Text {
+  @quit()
+  self = Window()
+  @press("")
+}
+
+// The list's row for this puzzle, with one space between words.
+fn row_on(screen: Str, level: Int) -> Text? {
+  rows = screen.lines().map(line => line.replace(">", "").words().list().join(" "))
+  rows.first_where(row => row.starts_with("{level} "))
+}
+
+fn files() -> Map<Text, List<u8>> { main_host().edit_disk(disk => copy disk.files) }
+
+test "a game that's killed comes back as it was" with scenarios {
+  on_machine(scene: () => {
+    var window = Window("17")
+    _ = window.send("3/2 7/3")
+    expect window.press("5{up}{up} ").contains("Pulses 3 ")
+    window.process.signal(:kill)
+
+    window = Window()
+    screen = window.press("")
+    expect screen.contains("Puzzle 17:") and screen.contains("Pulses 3 ")
+    expect screen.contains("Vent 4   Strength 1") and not screen.contains("Not saving")
+    var bed = copy puzzle_at(17).hidden.start()
+    for (vent, strength) in [(2, 2), (6, 3), (4, 5)] { bed = bed.after(Pulse { vent, strength }) }
+    expect spring_on(window.look()) == aimed(bed.columns, Pulse { vent: 3, strength: 1 })
+
+    expect window.press("r").contains("Your pulse 3 of 3")
+    _ = window.press(escape)
+    solved = window.send("2/5")
+    expect solved.contains("Best 4\n") and not solved.contains("New best!")
+    list = window.press("l")
+    expect list.contains("Solved 1   Stars 3")
+    expect row_on(list, 16) is not none and row_on(list, 30) is not none
+    expect row_on(list, 17) == "17 Water Lily par 7 ★★★ 4, under par"
+    window.quit()
+  })
+}
+
+test "a best and a dropped attempt outlast quitting" with scenarios {
+  on_machine(scene: () => {
+    var window = Window("2")
+    first_bed = spring_on(window.look())
+    _ = window.send("4/3 2/5")
+    _ = window.press("x")
+    screen = window.reopen()
+    expect screen.contains("Pulses 0 ") and screen.contains("Best 2\n")
+    expect spring_on(window.look()) == first_bed
+    expect window.press("b").contains("Best pulse 1 of 2")
+    expect window.press("{escape}u").contains("Solved in 2 pulses!")
+    expect window.press("u").contains("Pulses 1 ")
+    expect row_on(window.press("l"), 2) == "2 Shoreline par 2 ★★★ 2, in progress"
+    window.quit()
+  })
+}
+
+test "help is remembered" with scenarios {
+  help = each("h", "s")
+  on_machine(scene: () => {
+    var window = Window("3")
+    expect window.send("1/1 4/1 4/1").contains("★ ★ ☆")
+    _ = window.press("x{help}")
+    expect window.reopen().contains("Best 3\n")
+    expect window.send("4/1 4/1").contains("Best 2 with help")
+    expect window.reopen().contains("Best 2 with help")
+    expect row_on(window.press("l"), 3) == "3 Lone Garnet par 2 ★★★ 2 with help"
+    window.quit()
+  })
+}
+
+test "it opens the puzzle that was open last, unless it's given a number" with scenarios {
+  on_machine(scene: () => {
+    var window = Window()
+    expect window.send("2/2").contains("Puzzle 1:")
+    expect window.press("l{right}{down}\r").contains("Puzzle 17:")
+    _ = window.press("l{down}")
+    expect window.reopen().contains("Puzzle 17:")
+    window.quit()
+
+    window = Window("1")
+    screen = window.press("")
+    expect screen.contains("Puzzle 1:") and screen.contains("Pulses 1 ")
+    expect window.reopen() == screen
+    window.quit()
+  })
+}
+
+test "saves go under XDG_STATE_HOME, or else under HOME" with scenarios {
+  (state, folder) = each(("/state", "/state/sand"), ("", "/home/.local/state/sand"))
+  on_machine(["XDG_STATE_HOME={state}", "HOME=/home"], () => {
+    var window = Window("2")
+    _ = window.send("4/3")
+    window.quit()
+    expect files().keys().sorted() == ["{folder}/open", "{folder}/puzzle-2"]
+  })
+}
+
+test "with no folder for saves, the game says so and can be played" with scenarios {
+  on_machine(["XDG_STATE_HOME=", "HOME="], () => {
+    var window = Window("2")
+    expect window.press("").contains("Not saving")
+    screen = window.send("4/3 2/5")
+    expect screen.contains("Best 2") and screen.contains("Not saving")
+    window.quit()
+    expect files().is_empty()
+  })
+}
+
+test "a failed write is tried again at the next change, even on another puzzle" with scenarios {
+  fault = each(scenarios.DiskFault.full, scenarios.DiskFault.error)
+  on_machine(scene: () => {
+    var window = Window("2")
+    _ = window.send("4/3")
+    set_disk_fault(fault)
+    expect window.send("2/5").contains("Not saving")
+    expect window.press("n").contains("Not saving")
+    set_disk_fault(:ok)
+    expect not window.send("4/1").contains("Not saving")
+    screen = window.reopen()
+    expect screen.contains("Puzzle 3:") and screen.contains("Pulses 1 ")
+    expect window.press("p").contains("Best 2")
+    window.quit()
+  })
+}
