@@ -13,6 +13,7 @@ pub type Notice =
   | started_over
   | hint(Hint)
   | new_best
+  | save_set_aside
 
 // Whose pulses a replay shows.
 pub type Source = played | hidden | best
@@ -78,6 +79,12 @@ pub fn App.progress_at(self, level: Level) -> Progress {
   @unopened.get(level)?.value else Progress {}
 }
 
+// True if no player could have made this progress. That can only be told of an opened puzzle.
+pub fn App.finds_impossible(self, level: Level, progress: Progress) -> Bool {
+  if level == @level { return Game.restore(@game.puzzle, progress) is none }
+  @shelved.get(level) is some(left) and Game.restore(left.puzzle, progress) is none
+}
+
 pub fn App.new(level: Level, take saved: Map<Level, Frozen<Progress>> = Map()) -> App {
   claim result.level == level and is_reopened(result.game, (old saved).get(level)?.value)
   claim every other: Level {
@@ -124,6 +131,12 @@ pub fn App.report_saving(edit self, is_saving: Bool) {
   claim @game == old @game
 
   @is_saving = is_saving
+}
+
+pub fn App.report_damage(edit self) {
+  claim @game == old @game
+
+  @notice = :save_set_aside
 }
 
 // How long each shot stays on the screen, or none if nothing is moving.

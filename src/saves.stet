@@ -68,21 +68,23 @@ fn Saves.catch_up(edit self, edit app: App) -> Bool {
   folder = @folder else return false
   if not io.exists(folder) { io.make_private_folders(folder) }
   for level in @pending.keys() {
-    save_puzzle(app, folder, level) catch _ { continue }
+    save_puzzle(edit app, folder, level) catch _ { continue }
     @pending.swap_remove(level)
   }
 
-  @mark_open(app, folder)
+  @mark_open(edit app, folder)
   @pending.is_empty()
 }
 
-type Damaged {}
-
-fn save_puzzle(app: App, folder: Path, level: Level) {
+fn save_puzzle(edit app: App, folder: Path, level: Level) {
   name = puzzle_name(level)
   var before = Progress {}
   if read_file(folder, name) is some(contents) {
-    before = save_format.decode(level, contents) else fail Damaged {}
+    if save_format.decode(level, contents) is some(held) and not app.finds_impossible(level, held) {
+      before = held
+    } else {
+      set_aside(edit app, folder, name)
+    }
   }
 
   now = app.progress_at(level)
@@ -90,16 +92,34 @@ fn save_puzzle(app: App, folder: Path, level: Level) {
 }
 
 // This always writes at the start, which shows at once whether the folder can be written.
-fn Saves.mark_open(edit self, app: App, folder: Path) {
+fn Saves.mark_open(edit self, edit app: App, folder: Path) {
   if @marked == app.level { return }
   @marked = none
   if read_file(folder, marker_name) is some(contents)
       and save_format.decode_open(contents) is none {
-    fail Damaged {}
+    set_aside(edit app, folder, marker_name)
   }
 
   io.save("{folder}/{marker_name}", save_format.encode_open(app.level))
   @marked = app.level
+}
+
+// Gives a damaged file the first free name. There could be a thousand, so it doesn't wait for the
+// disk: if the power fails first, the file is just found again.
+fn set_aside(edit app: App, folder: Path, name: Str) {
+  var number = 1
+  loop {
+    io.rename_new(
+      "{folder}/{name}",
+      "{folder}/{name}.damaged-{number}",
+      durable: false,
+    ) catch io.Error { reason: :exists, .. } {
+      number += 1
+      continue
+    }
+
+    return app.report_damage()
+  }
 }
 
 fn puzzle_name(level: Level) -> Text { "{puzzle_prefix}{level}" }

@@ -1,8 +1,9 @@
 // These tests run the real main on a simulated machine, so they never touch anyone's own saves.
 import extra/tui { Frame, Pane }
-import server/scenarios { HostProcess, main_host, set_disk_fault, start_command, wait }
+import server/scenarios { HostProcess, main_host, set_disk_fault, start_command, wait, write_file }
 import ./levels { puzzle_at }
 import ./main
+import ./progress { Solution }
 import ./pulse { Pulse }
 import ./sight { aimed, spring_on }
 
@@ -184,6 +185,71 @@ test "a failed write is tried again at the next change, even on another puzzle" 
     screen = window.reopen()
     expect screen.contains("Puzzle 3:") and screen.contains("Pulses 1 ")
     expect window.press("p").contains("Best 2")
+    window.quit()
+  })
+}
+
+const set_aside_notice = "A damaged save was set aside."
+
+fn copies_of(contents: [u8]) -> Int { files().count((_, kept) => kept == contents) }
+
+test "damaged saves are set aside, and never over earlier ones" with scenarios {
+  on_machine(scene: () => {
+    var window = Window("2")
+    first_bed = spring_on(window.look())
+    _ = window.send("4/3")
+    for word in ["sand", "silt", ""] {
+      window.quit()
+      for name in ["open", "puzzle-2"] { write_file("/state/sand/{name}", word) }
+      window = Window("2")
+      screen = window.press("")
+      expect screen.contains(set_aside_notice) and not screen.contains("Not saving")
+      expect spring_on(window.look()) == first_bed
+
+      _ = window.send("2/1")
+      again = window.reopen()
+      expect again.contains("Puzzle 2:") and again.contains("Pulses 1 ")
+      expect not again.contains(set_aside_notice)
+    }
+
+    window.quit()
+    for word in ["sand", "silt", ""] { expect copies_of(word) == 2 }
+  })
+}
+
+test "a damaged save of another puzzle is found at the start, and costs only that one"
+    with scenarios {
+  on_machine(scene: () => {
+    var window = Window("1")
+    _ = window.send("2/4") + window.press("n") + window.send("4/3 2/5")
+    window.quit()
+    write_file("/state/sand/puzzle-1", files()["/state/sand/puzzle-2"])
+    window = Window()
+    expect window.press("").contains(set_aside_notice)
+    expect window.press("l").contains("Solved 1   Stars 3")
+    window.quit()
+  })
+}
+
+test "a save that no player could have made is set aside, whatever its checksum" with scenarios {
+  forged = save_format.encode(
+    2,
+    each(
+      Progress { played: [Pulse { vent: 0, strength: 1 }] },
+      Progress { dropped: [Pulse { vent: 9, strength: 1 }] },
+      Progress { best: Solution { pulses: [Pulse { vent: 3, strength: 3 }], had_help: false } },
+    ),
+  )
+
+  (arguments, keys) = each(("2", ""), ("1", "n"))
+  on_machine(scene: () => {
+    write_file("/state/sand/puzzle-2", forged)
+    var window = Window(arguments)
+    screen = window.press(keys)
+    expect screen.contains(set_aside_notice) and screen.contains("Pulses 0 ")
+    expect not screen.contains("Best") and not screen.contains("Not saving")
+    _ = window.send("4/3")
+    expect window.reopen().contains("Pulses 1 ") and copies_of(forged) == 1
     window.quit()
   })
 }

@@ -260,6 +260,7 @@ fn notice_text(notice: Notice) -> Text {
     :nothing_to_replay => "There's no pulse to replay yet."
     :no_best_to_replay => "You haven't solved this one yet."
     :new_best => "New best!"
+    :save_set_aside => "A damaged save was set aside."
     :started_over => "Started over. Press u to get your pulses back."
     :hint(:finish(finish)) =>
       "You can finish in {finish.count.with_noun("pulse", "pulses")}. Press Space to send this one."
