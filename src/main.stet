@@ -8,7 +8,7 @@ import terminal
 import extra/term_ui as ui
 import ./app { App }
 import ./levels { Level }
-import ./saves { Saves }
+import ./saves { FolderLock, LockHolder, Saves }
 import ./view
 
 // Sand in the Spring: sort grains with pulses of water.
@@ -28,16 +28,19 @@ type State { app: App, saves: Saves }
 
 // Takes over the terminal, runs the view until it ends, and then puts the terminal back.
 fn run_on_screen(puzzle: Level?) -> ui.Ending {
-  (ending, received) = terminal.full_screen(time_to_stop, screen => with ScreenIo = screen.io() {
-    (app, disk) = saves.start(puzzle)
-    var state = State { app, saves: disk }
-    ui.run(edit state, keys_only, (edit draft, edit provider) => with ui.View = edit provider {
-      view.show(edit draft.app)
+  (ending, received) = terminal.full_screen(
+    time_to_stop,
+    screen => with ScreenIo = screen.io(), FolderLock = LockHolder() {
+      (app, disk) = saves.start(puzzle)
+      var state = State { app, saves: disk }
+      ui.run(edit state, keys_only, (edit draft, edit provider) => with ui.View = edit provider {
+        view.show(edit draft.app)
 
-      // So a key's change is on disk before it's drawn, and before the next key is read.
-      draft.saves.keep(edit draft.app)
-    })
-  })
+        // So a key's change is on disk before it's drawn, and before the next key is read.
+        draft.saves.keep(edit draft.app)
+      })
+    },
+  )
 
   // If a signal stopped the program, it exits by that signal once main has returned.
   if received is some(signal) { Signals.exit_with_signal(signal) }

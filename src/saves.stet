@@ -7,8 +7,20 @@ import ./levels { Level }
 import ./progress { Progress }
 import ./save_format
 
+// Each event copies the program's state, and a lock can't be copied, so it's held apart.
+pub shared port FolderLock = LockHolder { hold }
+pub type LockHolder { lock: io.Lock? = none }
+
+pub fn LockHolder.new() -> LockHolder { LockHolder {} }
+
+pub fn LockHolder.hold(edit self, take lock: io.Lock) { @lock = lock }
+
+// Whether this copy of the program may write.
+type Access = not_yet | locked | second_copy
+
 pub type Saves {
   folder: Path?,
+  access: Access = :not_yet,
   // The open puzzle and its progress, when they were last looked at.
   seen: (Level, Progress)? = none,
   // The puzzles whose files may differ from what the app has.
@@ -23,6 +35,9 @@ const puzzle_prefix = "puzzle-"
 // Opens the chosen puzzle, or else the one that was open last, with all that was saved.
 pub fn start(chosen: Level?) -> (App, Saves) {
   var saves = Saves { folder: find_folder() }
+
+  // The lock comes first, so that no other copy changes what's loaded. `keep` reports a failure.
+  _ = saves.hold_folder() catch _ { false }
   var app = App(chosen else saves.last_open() else 1, saves.load())
   saves.keep(edit app)
   (app, saves)
@@ -31,6 +46,27 @@ pub fn start(chosen: Level?) -> (App, Saves) {
 fn find_folder() -> Path? {
   (settings.path("XDG_STATE_HOME/sand") catch _ { none })
     else (settings.path("HOME/.local/state/sand") catch _ { none })
+}
+
+// Returns true if this copy has the folder to itself.
+fn Saves.hold_folder(edit self) -> Bool {
+  folder = @folder else return false
+  match @access {
+    :second_copy => return false
+    :locked => return true
+    :not_yet => {}
+  }
+
+  if not io.exists(folder) { io.make_private_folders(folder) }
+  opened = io.Folder.open_to_edit(folder)
+  lock = opened.lock(0s) catch io.Error { reason: :busy, .. } {
+    @access = :second_copy
+    return false
+  }
+
+  FolderLock.hold(lock)
+  @access = :locked
+  true
 }
 
 fn Saves.last_open(self) -> Level? {
@@ -66,7 +102,7 @@ pub fn Saves.keep(edit self, edit app: App) {
 // Returns true if everything is saved. One file that fails doesn't hold up the others.
 fn Saves.catch_up(edit self, edit app: App) -> Bool {
   folder = @folder else return false
-  if not io.exists(folder) { io.make_private_folders(folder) }
+  if not @hold_folder() { return false }
   for level in @pending.keys() {
     save_puzzle(edit app, folder, level) catch _ { continue }
     @pending.swap_remove(level)

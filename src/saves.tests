@@ -253,3 +253,61 @@ test "a save that no player could have made is set aside, whatever its checksum"
     window.quit()
   })
 }
+
+test "a second copy loads the saves, but never writes" with scenarios {
+  on_machine(scene: () => {
+    var first = Window("2")
+    _ = first.send("4/3")
+    before = files()
+    var second = Window()
+    screen = second.press("")
+    expect screen.contains("Puzzle 2:") and screen.contains("Pulses 1 ")
+    expect screen.contains("Not saving") and not first.press("").contains("Not saving")
+    expect second.send("2/5").contains("Solved in 2 pulses!")
+    first.quit()
+    expect second.press("xn").contains("Not saving") and files() == before
+
+    again = second.reopen()
+    expect again.contains("Puzzle 2:") and again.contains("Pulses 1 ")
+    expect not again.contains("Best") and not again.contains("Not saving")
+    second.quit()
+  })
+}
+
+test "a second copy leaves a damaged save where it is" with scenarios {
+  on_machine(scene: () => {
+    var first = Window("1")
+    _ = first.press("")
+    write_file("/state/sand/puzzle-2", "sand")
+    before = files()
+    var second = Window("2")
+    expect not second.press("").contains(set_aside_notice) and files() == before
+    first.quit()
+    second.quit()
+  })
+}
+
+test "of copies that start together, exactly one saves" with scenarios {
+  on_machine(scene: () => {
+    var windows = List<Window>(), saving = List<Size>()
+    simulate(only: [], () => {
+      windows = List.filled_by(3, _ => Window("2"))
+      wait(10s)
+      for at, window in windows {
+        window.process.type_text(keys_to_send("4/1 ".repeat(at + 1)))
+      }
+
+      wait(10s)
+    })
+
+    for at in 0..windows.size {
+      if not windows[at].press("").contains("Not saving") { saving.push(at) }
+    }
+
+    for edit window in windows { window.quit() }
+    expect saving.size == 1
+    var again = Window()
+    expect again.press("").contains("Pulses {saving[0] + 1} ")
+    again.quit()
+  })
+}
