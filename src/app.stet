@@ -59,7 +59,7 @@ pub type App {
   }
 
   // Whatever the player does, the puzzles that they aren't playing stay as they were left.
-  claim every method except [change_puzzle, open_puzzle] {
+  claim every method except [change_puzzle, open_puzzle, take_up] {
     @level == old @level
       and identical(@shelved, old @shelved)
       and identical(@unopened, old @unopened)
@@ -125,6 +125,15 @@ pub fn App.dismiss(edit self) {
 
   if @mode is :aiming { @notice = none }
   if @mode is :settling(_) { @mode = :aiming }
+}
+
+// Takes a save that couldn't be read at the start, unless its puzzle has begun without it.
+pub fn App.take_up(edit self, level: Level, progress: Progress) {
+  claim @level == old @level and @game == old @game and identical(@shelved, old @shelved)
+  claim every other, saved in old @unopened { @unopened.get(other) == saved }
+
+  if level == @level or @shelved.has(level) or @unopened.has(level) { return }
+  @unopened[level] = Frozen.of(progress)
 }
 
 pub fn App.report_saving(edit self, is_saving: Bool) {

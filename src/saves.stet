@@ -16,13 +16,16 @@ pub fn LockHolder.new() -> LockHolder { LockHolder {} }
 pub fn LockHolder.hold(edit self, take lock: io.Lock) { @lock = lock }
 
 // Whether this copy of the program may write.
-type Access = not_yet | locked | second_copy
+type Access = not_yet | locked(folder: io.Stat) | second_copy
 
 pub type Saves {
   folder: Path?,
   access: Access = :not_yet,
   // The open puzzle and its progress, when they were last looked at.
   seen: (Level, Progress)? = none,
+  // What this copy has loaded from each puzzle's file or written there, and so may replace. After a
+  // write that failed, the file could hold either of two.
+  own: Map<Level, Frozen<List<Progress>>> = Map(),
   // The puzzles whose files may differ from what the app has.
   pending: Set<Level> = Set(),
   // What's been written as the open puzzle.
@@ -48,13 +51,14 @@ fn find_folder() -> Path? {
     else (settings.path("HOME/.local/state/sand") catch _ { none })
 }
 
-// Returns true if this copy has the folder to itself.
+// Returns true if this copy has the folder to itself. A lock stays with its folder, so one that
+// has been removed or replaced is locked anew, and all its files are in doubt.
 fn Saves.hold_folder(edit self) -> Bool {
   folder = @folder else return false
   match @access {
     :second_copy => return false
-    :locked => return true
-    :not_yet => {}
+    :locked(held) if io.stat(folder) is some(now) and now.is_same_file(held) => return true
+    :locked(_) | :not_yet => {}
   }
 
   if not io.exists(folder) { io.make_private_folders(folder) }
@@ -64,8 +68,10 @@ fn Saves.hold_folder(edit self) -> Bool {
     return false
   }
 
+  @pending.extend(saved_levels(folder) + @own.keys())
+  @marked = none
+  @access = :locked(opened.stat() else return false)
   FolderLock.hold(lock)
-  @access = :locked
   true
 }
 
@@ -74,7 +80,7 @@ fn Saves.last_open(self) -> Level? {
   save_format.decode_open(try contents)
 }
 
-// Returns the saves that are intact, and leaves the others pending.
+// Returns the saves that are intact. The others stay pending.
 fn Saves.load(edit self) -> Map<Level, Frozen<Progress>> {
   var loaded = Map<Level, Frozen<Progress>>()
   folder = @folder else return loaded
@@ -82,8 +88,8 @@ fn Saves.load(edit self) -> Map<Level, Frozen<Progress>> {
     contents = read_file(folder, puzzle_name(level)) catch _ { none }
     if contents is some(saved) and save_format.decode(level, saved) is some(progress) {
       loaded[level] = Frozen.of(progress)
-    } else {
-      @pending.add(level)
+      @own[level] = Frozen.of([progress])
+      @pending.swap_remove(level)
     }
   }
 
@@ -104,7 +110,7 @@ fn Saves.catch_up(edit self, edit app: App) -> Bool {
   folder = @folder else return false
   if not @hold_folder() { return false }
   for level in @pending.keys() {
-    save_puzzle(edit app, folder, level) catch _ { continue }
+    @save_puzzle(edit app, folder, level) catch _ { continue }
     @pending.swap_remove(level)
   }
 
@@ -112,11 +118,16 @@ fn Saves.catch_up(edit self, edit app: App) -> Bool {
   @pending.is_empty()
 }
 
-fn save_puzzle(edit app: App, folder: Path, level: Level) {
+// The file holds progress that the player hasn't been given, and they've played without it.
+type NotLoaded {}
+
+fn Saves.save_puzzle(edit self, edit app: App, folder: Path, level: Level) {
   name = puzzle_name(level)
   var before = Progress {}
   if read_file(folder, name) is some(contents) {
     if save_format.decode(level, contents) is some(held) and not app.finds_impossible(level, held) {
+      app.take_up(level, held)
+      if not (@may_replace(level, held) or held == app.progress_at(level)) { fail NotLoaded {} }
       before = held
     } else {
       set_aside(edit app, folder, name)
@@ -124,7 +135,16 @@ fn save_puzzle(edit app: App, folder: Path, level: Level) {
   }
 
   now = app.progress_at(level)
-  if now != before { io.save("{folder}/{name}", save_format.encode(level, now)) }
+  if now != before {
+    @own[level] = Frozen.of([before, now])
+    io.save("{folder}/{name}", save_format.encode(level, now))
+  }
+
+  @own[level] = Frozen.of([now])
+}
+
+fn Saves.may_replace(self, level: Level, held: Progress) -> Bool {
+  @own.get(level) is some(versions) and versions.value.has(held)
 }
 
 // This always writes at the start, which shows at once whether the folder can be written.

@@ -311,3 +311,85 @@ test "of copies that start together, exactly one saves" with scenarios {
     again.quit()
   })
 }
+
+fn deny(paths: List<Text>) {
+  main_host().edit_disk(disk => { disk.denied = paths })
+}
+
+test "a save that couldn't be read is never overwritten, even once it can be" with scenarios {
+  denied = each("/state/sand/puzzle-2", "/state/sand")
+  on_machine(scene: () => {
+    var window = Window("2")
+    _ = window.send("4/3 2/5")
+    window.quit()
+    before = files()
+
+    deny([denied])
+    window = Window("2")
+    screen = window.press("")
+    expect screen.contains("Not saving") and screen.contains("Pulses 0 ")
+    expect window.send("2/1").contains("Not saving")
+    deny([])
+    expect window.send("4/1").contains("Not saving")
+    expect window.press("uu").contains("Pulses 0 ") and files() == before
+
+    // Other puzzles are still saved, though the game isn't saved whole.
+    _ = window.press("n")
+    expect window.send("4/1").contains("Not saving")
+    expect window.reopen().contains("Pulses 1 ")
+    expect window.press("p").contains("Solved in 2 pulses!")
+    window.quit()
+  })
+}
+
+test "a save that can be read again before its puzzle is opened is loaded then" with scenarios {
+  on_machine(scene: () => {
+    var window = Window("2")
+    _ = window.send("4/3 2/5") + window.press("n")
+    deny(["/state/sand/puzzle-2"])
+    expect window.reopen().contains("Not saving")
+    deny([])
+    expect not window.send("4/1").contains("Not saving")
+    expect window.press("p").contains("Best 2")
+    window.quit()
+  })
+}
+
+test "a note of the open puzzle that can't be read is left alone too" with scenarios {
+  on_machine(scene: () => {
+    var window = Window("2")
+    _ = window.press("")
+    deny(["/state/sand/open"])
+    screen = window.reopen()
+    expect screen.contains("Puzzle 1:") and screen.contains("Not saving")
+    expect files()["/state/sand/open"] == "2\n".bytes
+    window.quit()
+  })
+}
+
+test "saving begins as soon as its folder can be made" with scenarios {
+  on_machine(scene: () => {
+    write_file("/state/sand", "in the way")
+    var window = Window("2")
+    expect window.send("4/3").contains("Not saving")
+    scenarios.remove_file("/state/sand")
+    expect not window.press("n").contains("Not saving")
+    _ = window.reopen()
+    expect window.press("p").contains("Pulses 1 ")
+    window.quit()
+  })
+}
+
+test "a folder that's removed during a game is made again, whole and locked" with scenarios {
+  on_machine(scene: () => {
+    var window = Window("2")
+    _ = window.send("4/3 2/5") + window.press("n") + window.reopen()
+    io.remove_tree("/state/sand")
+    expect not window.send("4/1").contains("Not saving")
+    var second = Window()
+    expect second.press("").contains("Not saving")
+    expect second.press("l").contains("Solved 1   Stars 3")
+    second.quit()
+    window.quit()
+  })
+}
