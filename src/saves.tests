@@ -393,3 +393,58 @@ test "a folder that's removed during a game is made again, whole and locked" wit
     window.quit()
   })
 }
+
+// From puzzle 3 with a best of 3, each of these keys and how it leaves the game.
+const changes: List<(Text, Text)> = [
+  ("4", "Puzzle 3: Pulses 0 Best 3"),
+  (" ", "Puzzle 3: Pulses 1 Best 3"),
+  (" ", "Puzzle 3: Pulses 2 Best 2"),
+  ("u", "Puzzle 3: Pulses 1 Best 2"),
+  ("n", "Puzzle 4: Pulses 0"),
+]
+
+fn summary(screen: Str) -> Text {
+  words = screen.words().list()
+  ["Puzzle", "Pulses", "Best"]
+    .filter_map(word => "{word} {words[(try words.find(word)) + 1]}")
+    .join(" ")
+}
+
+test "a kill, a power cut or a failing disk costs at most what wasn't shown as saved"
+    with scenarios {
+  on_machine(scene: () => {
+    var window = Window("3")
+    _ = window.send("1/1 4/1 4/1") + window.press("x")
+    var saved = 0, typed = 0
+    simulate(() => {
+      for at, (key, outcome) in changes {
+        typed = at
+        screen = window.press(key)
+        if summary(screen) != outcome { break }
+        if not screen.contains("Not saving") { saved = at }
+      }
+    })
+
+    window.process.signal(:kill)
+    window = Window()
+    screen = window.press("")
+    expect not screen.contains(set_aside_notice) and not screen.contains("Not saving")
+    expect changes[saved..typed + 1].any(((_, outcome)) => summary(screen) == outcome)
+    list = window.press("l")
+    expect list.contains("Solved 1   Stars 3")
+      or (saved < 2 and list.contains("Solved 1   Stars 2"))
+    window.quit()
+  })
+}
+
+test "keys that are typed ahead of q are all saved" with scenarios {
+  on_machine(scene: () => {
+    var window = Window("2")
+    _ = window.press(keys_to_send("4/3 2/5") + "n4 q")
+    expect window.process.wait_for_exit(1s) == 0
+    window = Window()
+    expect summary(window.press("")) == "Puzzle 3: Pulses 1"
+    expect summary(window.press("p")) == "Puzzle 2: Pulses 2 Best 2"
+    window.quit()
+  })
+}
