@@ -65,6 +65,15 @@ pub type App {
       and identical(@unopened, old @unopened)
   }
 
+  // Whatever the player does, no opened puzzle's best is lost or gets worse.
+  claim every method {
+    every level: Level {
+      if (old self).game_at(level) is some(before) {
+        @game_at(level) is some(now) and now.keeps_best_of(before)
+      }
+    }
+  }
+
 // The game of the puzzle with this number, if that has been opened.
 pub spec fn App.game_at(self, level: Level) -> Game? {
   if level == @level { @game } else { @shelved.get(level)?.value }
@@ -74,6 +83,8 @@ pub spec fn App.game_at(self, level: Level) -> Game? {
 pub fn App.known_levels(self) -> List<Level> { @unopened.keys() + @shelved.keys() + [@level] }
 
 pub fn App.progress_at(self, level: Level) -> Progress {
+  claim if @game_at(level) is some(game) { result == game.progress() }
+
   if level == @level { return @game.progress() }
   if @shelved.get(level) is some(left) { return left.progress() }
   @unopened.get(level)?.value else Progress {}

@@ -3,6 +3,7 @@
 import io
 import settings
 import ./app { App }
+import ./game { progress_restores }
 import ./levels { Level }
 import ./progress { Progress }
 import ./save_format
@@ -44,6 +45,18 @@ pub fn start(chosen: Level?) -> (App, Saves) {
   var app = App(chosen else saves.last_open() else 1, saves.load())
   saves.keep(edit app)
   (app, saves)
+}
+
+// A game that's written as a save and read back at a new start is exactly as it was left.
+pub fn starting_again_restores(app: App) -> Bool {
+  claim result
+
+  proof progress_restores(app.game)
+  contents = save_format.encode(app.level, app.progress_at(app.level))
+  progress = save_format.decode(app.level, contents) else return false
+  var saved = Map<Level, Frozen<Progress>>()
+  saved[app.level] = Frozen.of(progress)
+  App(app.level, saved).game == app.game
 }
 
 fn find_folder() -> Path? {
@@ -107,6 +120,17 @@ pub fn Saves.keep(edit self, edit app: App) {
 
 // Returns true if everything is saved. One file that fails doesn't hold up the others.
 fn Saves.catch_up(edit self, edit app: App) -> Bool {
+  // Only the copy that holds the lock changes a save.
+  claim before io.save(_, _, _) { last Saves.hold_folder returned true }
+  claim before io.rename_new(_, _, _) { last Saves.hold_folder returned true }
+  claim if (old @access) is :second_copy {
+    @access is :second_copy
+      and io.save never called
+      and io.rename_new never called
+      and succeeds
+      and not result
+  }
+
   folder = @folder else return false
   if not @hold_folder() { return false }
   for level in @pending.keys() {
