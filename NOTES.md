@@ -1,7 +1,7 @@
 # Notes
 
 ## Open questions
-None.
+- Is a checksum enough for the list? Making 1,000 puzzles takes about seven seconds, so a save is checked by its checksum at the start, and played on its puzzle only when that's opened. A false best that was forged with a matching checksum would show in the list and its totals until then, against rule 15. It never reaches the puzzle's screen.
 
 ## Rules that must always hold
 1. No grain is ever lost, added or recolored.
@@ -41,12 +41,17 @@ None.
 - A row says "under par" if its best beats par, and "in progress" if it has pulses and its bed is unsolved. The totals count every best, on any page.
 - A pulse under an empty column, or on a solved puzzle, is refused and isn't counted.
 - With no pulses played, x does nothing. Like any key, it clears the last message.
-- A key pressed while a pulse is settling skips to the end, and then does what it usually does.
+- A key pressed while a pulse is settling skips to the end, and then does what it usually does. "New best!" then still shows, unless that key leaves the solution.
 - In a replay, ↑ and ↓ play the earlier or later pulse from its start. If there's none, they change nothing, whether it's paused or playing.
 - While the terminal is too small, the game waits: nothing moves, and the only key that works is q.
-- Opening a puzzle, or coming back to one, aims at its middle vent with a strength of 1.
+- Opening a puzzle, or coming back to one, aims at its middle vent with a strength of 1. Leaving the list by Esc keeps the aim.
+- The heading leaves out the game's name when a long number needs the room.
 - Each puzzle's pulses, dropped attempt, best and use of help are saved as they change, and so is which puzzle is open. The aim isn't.
 - A save is damaged if it's unreadable as one, or holds pulses that couldn't have been played or a best that doesn't solve its puzzle. What it held starts afresh.
 - "Not saving" shows for as long as any save can't be read or written, or there's no folder for them. A failed write is tried again at the next change.
-- A second copy loads my saves, but writes nothing and shows "Not saving" until it ends.
-- If 200 tries made no puzzle for a number, it would get puzzle 2, or puzzle 3 in place of one with garnets. No such number is known.
+- While one save can't be read or written, the others are still saved.
+- If a save couldn't be read and its puzzle is opened without it, that puzzle isn't saved until the game is started again. One that can be read before then is loaded at the next change. The note of which puzzle is open is replaced only once it can be read.
+- A folder of saves that's removed during a game is made again at the next change, with all my progress.
+- A second copy loads my saves, but writes nothing and shows "Not saving" until it ends. It leaves a damaged save where it is, and doesn't mention it.
+- An XDG_STATE_HOME that's empty counts as unset.
+- If 200 tries made no puzzle for a number, it would get puzzle 2, or puzzle 3 in place of one with garnets, though the list would give the title and par that were meant. No such number is known.

@@ -4,7 +4,7 @@ A sorting puzzle for the terminal. Pulses of water lift mixed grains, and the he
 Use them to make a picture of bands, or to bring garnets to the surface.
 
     stet build
-    tmp/main        # starts at the first puzzle
+    tmp/main        # starts at the puzzle that was open last, or else the first
     tmp/main 12     # starts at puzzle 12
 
 It needs a terminal of at least 80 by 24, and can be played without color.
@@ -35,9 +35,28 @@ Then the attempt is gone, even if you undo that pulse. Each puzzle keeps its own
 | Space or Enter | Send the pulse |
 | u, x | Undo, or start over |
 | r | Replay your pulses slowly: ← → step, ↑ ↓ choose a pulse, Space pauses, Esc goes back |
+| b | Replay your best solution |
 | h, s | Get a hint, or watch the hidden pulses in the same kind of replay |
 | n, p | Go to the next or the previous puzzle |
+| l | List the puzzles: ↑ ↓ select, ← → turn the page, Enter opens, Esc goes back |
 | ?, q | Read the rules, or quit |
+
+Your best on a puzzle is your solution with the fewest pulses. It's marked "with help" if you set it
+after a hint on that puzzle, or after watching its hidden pulses.
+
+## Your progress
+
+Every change is saved at once, in `$XDG_STATE_HOME/sand`, or in `~/.local/state/sand` if that isn't set.
+
+**To erase your progress,** quit the game and remove that folder:
+
+    rm -r "${XDG_STATE_HOME:-$HOME/.local/state}/sand"
+
+To erase just puzzle 12, quit and remove the file `puzzle-12` there.
+
+A damaged save is kept under a name such as `puzzle-12.damaged-1`, and its puzzle starts afresh.
+"Not saving" means that a save can't be read or written, that there's no folder for them, or that
+another copy of the game was running when this one started. You can still play.
 
 ## What you can rely on
 
@@ -51,11 +70,21 @@ Then the attempt is gone, even if you undo that pulse. Each puzzle keeps its own
 - A pulse never lays a grain on a lighter one that rose with it, beyond the vent's neighbors, or above the rim.
 
 *Play*
-- Undoing a pulse gives back exactly the beds and pulses that there were before it.
+- Undoing a pulse gives back exactly the beds and pulses that there were before it. A best that it set stays.
 - Starting over gives back the first bed, and undoing that gives back exactly the game that there was. With no pulses, starting over changes nothing.
 - An attempt that was dropped by starting over is kept until it's brought back, or a counted pulse is sent on that puzzle.
-- A puzzle's bed, pulses and dropped attempt are as they were left, whatever is played on other puzzles in between. One that's opened for the first time is its number's puzzle, with no pulses.
-- Any vent and strength can be aimed. Aiming, hints, the rules and replays don't change the game.
+- A puzzle's bed, pulses and dropped attempt are as they were left, whatever is played on other puzzles in between. One that's opened for the first time is its number's puzzle, as it was saved, or else with no pulses.
+- Any vent and strength can be aimed. Aiming, hints, the rules, replays and browsing the list don't change the game, except to record help.
+
+*Bests*
+- An opened puzzle's best is a run of pulses that you could have sent from its first bed, and that solves it. Nothing that you do removes it or makes it longer.
+- A solution becomes the best unless an earlier one was as short. It's marked if, and only if, you'd had help on that puzzle by then.
+- A hint that's given, or opening the hidden pulses, counts as help. A refused hint doesn't.
+
+*Saves*
+- Any game that's turned into the bytes of a save and read back is exactly as it was: its pulses, dropped attempt, best and use of help. Getting those bytes to the disk and back is only tested.
+- Whatever a save holds, every bed that you get is reached from the first by pulses that you could have sent.
+- A copy that has found the folder locked by another never writes or renames a save after that.
 
 *Hints*
 - On an unsolved bed, a hint offers a finish if, and only if, there's one in three pulses or fewer. It aims the leftmost pulse, and then the weakest, that begins a shortest one.
@@ -64,8 +93,8 @@ Then the attempt is gone, even if you undo that pulse. Each puzzle keeps its own
 - Following the hints from any bed that you can reach solves the puzzle, and none of their pulses is refused. The proof assumes that there's enough memory, and stack for a search that goes three pulses deep.
 
 *Replays*
-- A replay's shot is always from the film of one of this game's played or hidden pulses, on the bed that it was sent on.
-- Sending a pulse shows that pulse. Your replay opens at your latest, and that of the hidden pulses at the first.
+- A replay's shot is always from the film of one of this game's played, hidden or best pulses, on the bed that it was sent on.
+- Sending a pulse shows that pulse. Your replay opens at your latest, and those of your best and the hidden pulses at the first.
 - Choosing a pulse plays it from its start, and asking for one before the first or after the last changes nothing.
 - A film starts with the bed before its pulse, ends with the bed after it, and has every grain in every shot. Making one never hangs or panics.
 
@@ -77,7 +106,13 @@ The proofs stop short of the terminal. They cover the actions that the keys call
 
 **Checked each time a puzzle is made:** each of its hidden pulses has grains to lift, they solve it, and it isn't solved before the last of them. It's proved that every puzzle has passed this check.
 
+**Checked each time a save is used:** its checksum, at the start, and that its pulses could have been played and its best solves the puzzle, when that's opened. Until then the list relies on the checksum, so it would count a best that was forged along with one.
+
 **Only tested:**
+- That each change reaches the disk before it's shown, and that a kill loses at most the last key's. The program is run on a simulated machine, with kills, power cuts, and full or failing disks.
+- That a damaged save is set aside, that one which couldn't be read isn't overwritten, that a second copy finds the lock, and when "Not saving" shows.
+- What the list shows, including its titles, pars and totals, and when "New best!" is said.
+- That starting and paging through the list are quick with 1,000 puzzles played.
 - Which action each key calls. Generated moves are typed, and the screen is compared with a plain model of the game.
 - All that's drawn. Tests read the grains back from the screen by face and color, and check every screen of a replay, with its caption and the goal's ticks, against a plain telling of the pulse.
 - That the game waits while the terminal is too small.
