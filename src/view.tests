@@ -387,6 +387,7 @@ test "a best is the shortest solution so far, and beating it is news" {
   player.send("2/2 2/4 1/1 3/1")
   worse = player.watch()
   expect worse.contains("Best 1\n") and worse.contains("★ ☆ ☆") and not worse.contains("New best!")
+  expect rows_on(player.press("l"))[0] == "> 1 First Light par 1 ★★★ 1"
 }
 
 test "a new best is still announced if its pulse is skipped, but not once it's left" {
