@@ -70,6 +70,8 @@ pub fn shots_of(bed: Bed, pulse: Pulse) -> List<Shot> {
   spec cloud = bed.cloud(pulse)
   for turn in 0..camera.scene.cloud.size {
     invariant camera.scene.lifted() == cloud[turn..]
+
+    // Each grain that's still in the water has drifted to the side where its turn will come.
     invariant every at, mote in camera.scene.cloud { mote.across == 2 * drift(turn + at) }
     invariant has_spilled(camera.scene.resting, bed.columns, pulse.vent, turn)
     invariant every column in 0..bed.width() {
