@@ -1,7 +1,7 @@
 # Notes
 
 ## Open questions
-- Is a checksum enough for the list? Making 1,000 puzzles takes about seven seconds, so a save is checked by its checksum at the start, and played on its puzzle only when that's opened. A false best that was forged with a matching checksum would show in the list and its totals until then, against rule 15. It never reaches the puzzle's screen.
+None.
 
 ## Rules that must always hold
 1. No grain is ever lost, added or recolored.
@@ -18,7 +18,7 @@
 12. Following the hints from any bed that I can reach solves the puzzle.
 13. If I have pulses, x and then u gives me back exactly the game that I had.
 14. While the game is saving, starting again gives me back every puzzle exactly as I left it. Killing it at any moment loses at most the last key's change.
-15. A best always really solves its puzzle, and never gets worse.
+15. A best always really solves its puzzle, and never gets worse. The owner has settled that a checksum is enough for the list: a best that was forged along with its checksum may count there until its puzzle is opened.
 16. Whatever a save holds, I never get a bed that pulses couldn't reach.
 17. A save that couldn't be read is never overwritten, and a damaged one is kept unchanged.
 
