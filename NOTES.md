@@ -1,7 +1,7 @@
 # Notes
 
 ## Open questions
-None.
+- Should hidden pulses that go round in a circle be refused too? Ten of the first 1,000 puzzles have such a circle, starting with 43. If it were refused, sending the hidden pulses of 289, 395 or 638 wouldn't solve them, against rule 5, and rule 8 forbids changing them. So for now the next hidden pulse is always counted while my attempt is exactly the hidden pulses before it. Par includes the circle, so that costs no stars.
 
 ## Rules that must always hold
 1. No grain is ever lost, added or recolored.
@@ -21,6 +21,8 @@ None.
 15. A best always really solves its puzzle, and never gets worse. The owner has settled that a checksum is enough for the list: a best that was forged along with its checksum may count there until its puzzle is opened.
 16. Whatever a save holds, I never get a bed that pulses couldn't reach.
 17. A save that couldn't be read is never overwritten, and a damaged one is kept unchanged.
+18. A refused pulse leaves my game exactly as it was.
+19. When a refusal tells me to undo N, doing so gives exactly the bed that the pulse would have made.
 
 ## Other rules
 - Rising grains pass through those that stay, which sink to the floor in their old order.
@@ -32,6 +34,7 @@ None.
 - Puzzles grow to seven columns, and to a par of eight for pictures and five for garnets. None is locked.
 - Par is the number of hidden pulses, even where some of them go round in a circle, as in puzzle 43.
 - There's no limit on pulses. Par or better earns three stars, up to two over earns two, and any other solution one.
+- A hint never aims a pulse that would be refused, and its finishes use only pulses that would be counted. If the next hidden pulse would be refused, it says how many to undo to get to the bed that this would make.
 - If several pulses begin a shortest finish, a hint takes the leftmost vent, and then the lowest strength.
 - Undo, hints and watching the hidden pulses cost no stars.
 - A puzzle's best is my solution with the fewest pulses, and a tie keeps the earlier one. Undo and starting over never remove it.
@@ -39,7 +42,9 @@ None.
 - A best is marked "with help" if I'd had a hint or opened the hidden pulses on that puzzle before I set it. A refused hint isn't help.
 - The list opens with the open puzzle selected, in pages of 15. ↑ and ↓ move by one, and ← and → by 15, or as far as the first or last puzzle.
 - A row says "under par" if its best beats par, and "in progress" if it has pulses and its bed is unsolved. The totals count every best, on any page.
-- A pulse under an empty column, or on a solved puzzle, is refused and isn't counted.
+- A pulse is refused, and isn't counted, if the puzzle is solved, its column is empty, it would leave the bed as it is, or it would make an earlier bed of this attempt. The first of these that applies gives the message, and the last says the fewest undos that get to that bed.
+- Beds are the same if every column has the same colors in the same order. This attempt's beds are the first one and those after each pulse in my count, and not those that I've undone or left by starting over.
+- A refusal shows no moving grains, keeps my aim and any dropped attempt, and isn't help. The forecast doesn't warn of one.
 - With no pulses played, x does nothing. Like any key, it clears the last message.
 - A key pressed while a pulse is settling skips to the end, and then does what it usually does. "New best!" then still shows, unless that key leaves the solution.
 - In a replay, ↑ and ↓ play the earlier or later pulse from its start. If there's none, they change nothing, whether it's paused or playing.
@@ -48,6 +53,7 @@ None.
 - The heading leaves out the game's name when a long number needs the room.
 - Each puzzle's pulses, dropped attempt, best and use of help are saved as they change, and so is which puzzle is open. The aim isn't.
 - A save is damaged if it's unreadable as one, or holds pulses that couldn't have been played or a best that doesn't solve its puzzle. What it held starts afresh.
+- Pulses that got nowhere don't make a save damaged, since earlier versions counted them. They stay in its count, its dropped attempt and its best.
 - "Not saving" shows for as long as any save can't be read or written, or there's no folder for them. A failed write is tried again at the next change.
 - While one save can't be read or written, the others are still saved.
 - If a save couldn't be read and its puzzle is opened without it, that puzzle isn't saved until the game is started again. One that can be read before then is loaded at the next change. The note of which puzzle is open is replaced only once it can be read.
