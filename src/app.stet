@@ -1,8 +1,9 @@
 // The state of the interface, and what the player can do to it. It knows nothing about the screen.
-import ./game { Game, Hint, Refusal }
+import ./game { Game, Hint }
 import ./levels { Level, puzzle_at }
 import ./progress { Progress }
 import ./pulse { Pulse, Strength }
+import ./puzzle { Refusal }
 import ./replay { Control, Replay }
 
 pub type Notice =

@@ -218,9 +218,3 @@ pub proof fn settles_the_same_way(bed: Bed, twin: Bed, pulse: Pulse) {
 
   claim bed.after(pulse) == twin.after(pulse)
 }
-
-pub proof fn lifting_nothing_changes_nothing(bed: Bed, pulse: Pulse) {
-  require pulse.vent < bed.width()
-
-  claim if bed.columns[pulse.vent].is_empty() { bed.after(pulse) == bed }
-}

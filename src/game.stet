@@ -1,7 +1,7 @@
 // The play on one puzzle.
 part proofs/hints
 
-import ./bed { Bed, lifting_nothing_changes_nothing }
+import ./bed { Bed }
 import ./finish { Finish, begins_finish, can_finish, more_will_do, near_finish }
 import ./progress { Progress, Solution }
 import ./pulse { Pulse }
@@ -76,12 +76,14 @@ pub fn Game.is_solved(self) -> Bool {
   @puzzle.goal.is_met(@bed())
 }
 
-pub type Refusal = solved | nothing_to_lift
+pub spec fn Game.counts(self, pulse: Pulse) -> Bool {
+  @puzzle.counts(@played.beds, @played.pulses, pulse)
+}
 
 pub fn Game.fire(edit self, pulse: Pulse) {
   require pulse.vent < @bed().width()
 
-  claim fails == ((old self).is_solved() or (old self).bed().columns[pulse.vent].is_empty())
+  claim succeeds == (old self).counts(pulse)
   claim if fails { self == old self } else { @played.pulses == old @played.pulses + [pulse] }
   claim (old @played).is_rewound(@played, (old @played).pulses.size)
   claim if succeeds { @dropped is none }
@@ -93,8 +95,7 @@ pub fn Game.fire(edit self, pulse: Pulse) {
     @best == old @best
   }
 
-  if @is_solved() { fail Refusal.solved }
-  if @bed().columns[pulse.vent].is_empty() { fail Refusal.nothing_to_lift }
+  if @puzzle.refusal(@played, pulse) is some(refusal) { fail refusal }
   @played.run(pulse)
   @dropped = none
   if not is_recorded(@puzzle, @played, @best) {
@@ -162,22 +163,16 @@ pub fn Game.hint(self) -> Hint {
   require not @is_solved()
 
   claim never panics except ["deep recursion"]
-  claim (result is :finish(_)) == can_finish(@puzzle.goal, @bed(), 3)
+  claim (result is :finish(_)) == can_finish(@puzzle, @played.beds, @played.pulses, 3)
   claim match result {
-    :finish(finish) => near_finish(@puzzle.goal, @bed()) == finish
+    :finish(finish) => near_finish(@puzzle, @played) == finish
     :next_hidden(pulse) => @way_back() == WayBack { undos: 0, pulse }
     :undo(count) => count > 0 and count == @way_back().undos
   }
 
-  claim if result.pulse() is some(pulse) {
-    pulse.vent < @bed().width() and not @bed().columns[pulse.vent].is_empty()
-  }
+  claim if result.pulse() is some(pulse) { @counts(pulse) }
 
-  if near_finish(@puzzle.goal, @bed()) is some(finish) {
-    // A pulse that changed nothing couldn't begin a shortest finish.
-    proof lifting_nothing_changes_nothing(@bed(), finish.first)
-    return :finish(finish)
-  }
+  if near_finish(@puzzle, @played) is some(finish) { return :finish(finish) }
 
   way = @way_back()
   if way.undos == 0 { :next_hidden(way.pulse) } else { :undo(way.undos) }

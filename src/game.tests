@@ -1,4 +1,5 @@
 import ./levels { puzzle_at }
+import ./puzzle { Refusal }
 import ./sketch { bed_of }
 
 const uncover = Pulse { vent: 0, strength: 1 }

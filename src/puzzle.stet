@@ -52,6 +52,25 @@ pub fn Puzzle.from_pulses(
   Puzzle { title, goal, hidden }
 }
 
+// True if the pulse is counted after those that were `sent`, which have led through these beds.
+pub spec fn Puzzle.counts(self, beds: [Bed], _sent: [Pulse], pulse: Pulse) -> Bool {
+  bed = beds.last() else return false
+  pulse.vent < bed.width() and not @goal.is_met(bed) and not bed.columns[pulse.vent].is_empty()
+}
+
+pub type Refusal = solved | nothing_to_lift
+
+// Says why the pulse wouldn't be counted after those played, or returns none if it would be.
+pub fn Puzzle.refusal(self, played: Trail, pulse: Pulse) -> Refusal? {
+  require pulse.vent < played.end().width()
+
+  claim (result is none) == @counts(played.beds, played.pulses, pulse)
+
+  if @goal.is_met(played.end()) { return :solved }
+  if played.end().columns[pulse.vent].is_empty() { return :nothing_to_lift }
+  none
+}
+
 // True if a player could have sent these pulses from the first bed, and none would be refused.
 pub spec fn Puzzle.allows(self, trail: Trail) -> Bool {
   trail.beds[0] == @hidden.beds[0] and every at, pulse in trail.pulses {

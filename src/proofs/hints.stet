@@ -24,23 +24,26 @@ fn Game.follow_hint(edit self) {
 }
 
 // At most how many hints it takes to solve the puzzle. Up to three, it's exact.
-spec fn Game.hints_left(self) -> Int { hints_from(@puzzle, @played.beds[@played.pulses.size]) }
+spec fn Game.hints_left(self) -> Int { hints_from(@puzzle, @played) }
 
-spec fn hints_from(puzzle: Puzzle, bed: Bed) -> Int {
+spec fn hints_from(puzzle: Puzzle, played: Trail) -> Int {
   claim result >= 0
-  claim every limit in 0..4 { (result <= limit) == can_finish(puzzle.goal, bed, limit) } by {
-    more_will_do(puzzle.goal, bed, 0)
-    more_will_do(puzzle.goal, bed, 1)
-    more_will_do(puzzle.goal, bed, 2)
+  claim every limit in 0..4 {
+    (result <= limit) == can_finish(puzzle, played.beds, played.pulses, limit)
+  } by {
+    more_will_do(puzzle, played.beds, played.pulses, 0)
+    more_will_do(puzzle, played.beds, played.pulses, 1)
+    more_will_do(puzzle, played.beds, played.pulses, 2)
   }
 
-  if can_finish(puzzle.goal, bed, 0) { return 0 }
-  if can_finish(puzzle.goal, bed, 1) { return 1 }
-  if can_finish(puzzle.goal, bed, 2) { return 2 }
-  if can_finish(puzzle.goal, bed, 3) { return 3 }
+  if can_finish(puzzle, played.beds, played.pulses, 0) { return 0 }
+  if can_finish(puzzle, played.beds, played.pulses, 1) { return 1 }
+  if can_finish(puzzle, played.beds, played.pulses, 2) { return 2 }
+  if can_finish(puzzle, played.beds, played.pulses, 3) { return 3 }
 
   // Each hidden pulse brings a finish nearer, and one hint is enough to get back to their trail.
   par = puzzle.hidden.pulses.size
+  bed = played.beds[played.pulses.size]
   step = puzzle.hidden.beds[..par].find_last_where(known => known == bed) else return 4 + par
   3 + par - step
 }
@@ -87,12 +90,12 @@ pub fn no_fewer_would_do(start: Game, pulses: [Pulse]) -> Bool {
 
   :finish(promised) = start.hint() else return true
   if pulses.size >= promised.count { return true }
-  var trail = start.played
+  var game = start
   for sent, pulse in pulses {
-    invariant not can_finish(start.puzzle.goal, trail.end(), promised.count - 1 - sent)
+    invariant game.hints_left() >= promised.count - sent
 
-    trail.run(pulse)
+    game.fire(pulse) catch _ {}
   }
 
-  not start.puzzle.goal.is_met(trail.end())
+  not game.is_solved()
 }
