@@ -254,8 +254,8 @@ pub fn App.aim_at(edit self, vent: Int, strength: Int) {
 }
 
 pub fn App.fire(edit self) {
-  claim if (old @game).is_solved() or (old @game).bed().columns[old @aim.vent].is_empty() {
-    @game == old @game
+  claim if (old @game).puzzle.refusal(old @game.played, old @aim) is some(refusal) {
+    identical(self, App { ..old self, notice: :refused(refusal) })
   } else {
     @game.played.pulses == old @game.played.pulses + [old @aim]
       and @game.bed() == (old @game).bed().after(old @aim)

@@ -5,8 +5,8 @@ import ./sketch { bed_of }
 const uncover = Pulse { vent: 0, strength: 1 }
 const idle = Pulse { vent: 2, strength: 1 }
 
-fn small_game() -> Game {
-  Game(Puzzle.from_pulses("", :garnets, bed_of("Gc||S"), [uncover]) else panic("that solves it"))
+fn small_game(sketch: Str = "Gc||aS") -> Game {
+  Game(Puzzle.from_pulses("", :garnets, bed_of(sketch), [uncover]) else panic("that solves it"))
 }
 
 test "a pulse is refused under an empty column, and once the puzzle is solved" {
@@ -19,8 +19,8 @@ test "a pulse is refused under an empty column, and once the puzzle is solved" {
 
 test "stars go by how many pulses were over par" {
   (wasted, stars) = each((0, 3), (1, 2), (2, 2), (3, 1), (20, 1))
-  var game = small_game()
-  for _ in 0..wasted { game.fire(idle) }
+  var game = small_game("Gc|aSSSSSSS|aSSSSSSS|aSSSSSSS")
+  for sent in 0..wasted { game.fire(Pulse { vent: 1 + sent % 3, strength: 1 }) }
   expect game.stars() == 0
   game.fire(uncover)
   expect game.stars() == stars

@@ -55,10 +55,13 @@ pub fn Puzzle.from_pulses(
 // True if the pulse is counted after those that were `sent`, which have led through these beds.
 pub spec fn Puzzle.counts(self, beds: [Bed], _sent: [Pulse], pulse: Pulse) -> Bool {
   bed = beds.last() else return false
-  pulse.vent < bed.width() and not @goal.is_met(bed) and not bed.columns[pulse.vent].is_empty()
+  pulse.vent < bed.width()
+    and not @goal.is_met(bed)
+    and not bed.columns[pulse.vent].is_empty()
+    and bed.after(pulse) != bed
 }
 
-pub type Refusal = solved | nothing_to_lift
+pub type Refusal = solved | nothing_to_lift | changes_nothing
 
 // Says why the pulse wouldn't be counted after those played, or returns none if it would be.
 pub fn Puzzle.refusal(self, played: Trail, pulse: Pulse) -> Refusal? {
@@ -68,10 +71,12 @@ pub fn Puzzle.refusal(self, played: Trail, pulse: Pulse) -> Refusal? {
 
   if @goal.is_met(played.end()) { return :solved }
   if played.end().columns[pulse.vent].is_empty() { return :nothing_to_lift }
+  if played.end().after(pulse) == played.end() { return :changes_nothing }
   none
 }
 
-// True if a player could have sent these pulses from the first bed, and none would be refused.
+// True if a player could have sent these pulses from the first bed. That includes those that get
+// nowhere, since earlier versions counted them and their saves still have to open.
 pub spec fn Puzzle.allows(self, trail: Trail) -> Bool {
   trail.beds[0] == @hidden.beds[0] and every at, pulse in trail.pulses {
     not @goal.is_met(trail.beds[at]) and not trail.beds[at].columns[pulse.vent].is_empty()

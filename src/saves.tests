@@ -254,6 +254,22 @@ test "a save that no player could have made is set aside, whatever its checksum"
   })
 }
 
+test "an earlier version's save opens with the pulses that got nowhere" with scenarios {
+  lone_grain = Pulse { vent: 3, strength: 3 }
+  pulses: List<Pulse> = [lone_grain, Pulse { vent: 0, strength: 1 }, Pulse { vent: 2, strength: 5 }]
+  best = Solution { pulses, had_help: false }
+  on_machine(scene: () => {
+    write_file("/state/sand/puzzle-4", save_format.encode(4, Progress { dropped: pulses, best }))
+    var window = Window("4")
+    screen = window.press("")
+    expect screen.contains("Best 3\n") and not screen.contains(set_aside_notice)
+    expect window.press("b").contains("Best pulse 1 of 3")
+    _ = window.press("{escape}u")
+    expect window.reopen().contains("★ ★ ☆  Solved in 3 pulses!")
+    window.quit()
+  })
+}
+
 test "a second copy loads the saves, but never writes" with scenarios {
   on_machine(scene: () => {
     var first = Window("2")

@@ -257,6 +257,7 @@ fn notice_text(notice: Notice) -> Text {
     :welcome => "Choose a vent and a strength, and send a pulse. Press ? for the rules."
     :refused(:solved) => "The spring is at rest. To play this one again, press u or x."
     :refused(:nothing_to_lift) => "That would lift nothing, so it isn't counted."
+    :refused(:changes_nothing) => "That would change nothing, so it isn't counted."
     :nothing_to_replay => "There's no pulse to replay yet."
     :no_best_to_replay => "You haven't solved this one yet."
     :new_best => "New best!"

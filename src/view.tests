@@ -134,7 +134,7 @@ test "keys do the same whether or not the player waits for the grains" {
 test "any pulse can be replayed, and the puzzle is as it was afterwards" {
   var player = Player()
   expect player.press("r").contains("no pulse to replay")
-  _ = player.press("2{up} 1 ")
+  _ = player.press("2{up}  ")
   before = player.watch()
   expect player.press("r").contains("Your pulse 2 of 2")
   expect player.press(up).contains("Your pulse 1 of 2")
@@ -359,6 +359,45 @@ test "a counted pulse ends the chance to get an attempt back, and a refused one 
   for _ in 0..2 {
     expect player.press("u").contains("Pulses 0 ") and player.app.game.bed() == first_bed
   }
+}
+
+// Checks that sending the pulse shows the message, and does nothing else.
+fn Player.expect_refusal(edit self, vent: Int, strength: Int, message: Str) {
+  aiming = @press(keys_to_send(Pulse { vent: vent - 1, strength }).trim_end())
+  before = copy @app
+  screen = @press(" ")
+  expect screen.lines()[21].trim() == message and screen.lines()[..21] == aiming.lines()[..21]
+  expect @app.pace() is none
+  expect @press(escape) == aiming and @app == before
+}
+
+const changes_nothing = "That would change nothing, so it isn't counted."
+
+test "a pulse that would change nothing is refused, and isn't help" {
+  var player = Player(4)
+  player.expect_refusal(4, 3, changes_nothing)
+  aiming = player.press("")
+  expect aiming.contains("Pulses 0 ") and aiming.contains("Vent 4   Strength 3")
+  expect aiming.contains("Will drop •••↓")
+  player.send("1/1 3/5")
+  screen = player.watch()
+  expect screen.contains("★ ★ ★  Solved in 2 pulses!") and screen.contains("Best 2\n")
+}
+
+test "a dropped attempt outlasts a pulse that would change nothing" {
+  var player = Player(4)
+  player.send("1/1")
+  before = copy player.app.game
+  _ = player.press("x")
+  player.expect_refusal(4, 1, changes_nothing)
+  expect player.press("u").contains("Pulses 1 ") and player.app.game == before
+}
+
+test "an empty column and a solved puzzle have their own messages" {
+  var player = Player(4)
+  player.expect_refusal(2, 1, "That would lift nothing, so it isn't counted.")
+  player.send("1/1 3/5")
+  player.expect_refusal(1, 1, "The spring is at rest. To play this one again, press u or x.")
 }
 
 test "with no pulses played, x does nothing" {
@@ -817,8 +856,9 @@ fn Notebook.play(edit self, move: Move, goal: Goal) -> Text {
     :send(drawn) => {
       now = copy beds[beds.size - 1]
       pulse = Pulse { ..drawn, vent: drawn.vent % now.size }
-      if not (now[pulse.vent].is_empty() or goal.is_met(Bed(now))) {
-        beds.push(story(now, pulse).1)
+      (_, after) = story(now, pulse)
+      if not (after == now or goal.is_met(Bed(now))) {
+        beds.push(after)
         _ = @crossed_out.swap_remove(@level)
       }
 
