@@ -167,7 +167,8 @@ pub fn Game.hint(self) -> Hint {
   claim match result {
     :finish(finish) => near_finish(@puzzle, @played) == finish
     :next_hidden(pulse) => @way_back() == WayBack { undos: 0, pulse }
-    :undo(count) => count > 0 and count == @way_back().undos
+    :undo(count) if @way_back().undos > 0 => count == @way_back().undos
+    :undo(count) => count > 0 and @puzzle.refusal(@played, @way_back().pulse) == :earlier_bed(count)
   }
 
   claim if result.pulse() is some(pulse) { @counts(pulse) }
@@ -175,7 +176,11 @@ pub fn Game.hint(self) -> Hint {
   if near_finish(@puzzle, @played) is some(finish) { return :finish(finish) }
 
   way = @way_back()
-  if way.undos == 0 { :next_hidden(way.pulse) } else { :undo(way.undos) }
+  if way.undos > 0 { return :undo(way.undos) }
+
+  // If the player has already had the bed that the hidden pulse makes, undo is the way to it.
+  if @puzzle.refusal(@played, way.pulse) is some(:earlier_bed(undos)) { return :undo(undos) }
+  :next_hidden(way.pulse)
 }
 
 // How to rejoin the hidden pulses: take back `undos` pulses, and then send this one.

@@ -35,6 +35,10 @@ test "a restart takes back every pulse" {
   expect game == Game { ..small_game(), dropped: solved.played, best: solved.best }
 }
 
+test "hidden pulses that go round in a circle still win" {
+  expect hidden_pulses_win(puzzle_at(each(43, 97, 124, 152, 286, 289, 394, 395, 436, 638)))
+}
+
 // These cover every pattern and every recipe.
 type EarlyLevel = Int where 1 <= it <= 15
 

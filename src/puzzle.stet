@@ -53,15 +53,16 @@ pub fn Puzzle.from_pulses(
 }
 
 // True if the pulse is counted after those that were `sent`, which have led through these beds.
-pub spec fn Puzzle.counts(self, beds: [Bed], _sent: [Pulse], pulse: Pulse) -> Bool {
+pub spec fn Puzzle.counts(self, beds: [Bed], sent: [Pulse], pulse: Pulse) -> Bool {
   bed = beds.last() else return false
   pulse.vent < bed.width()
     and not @goal.is_met(bed)
     and not bed.columns[pulse.vent].is_empty()
-    and bed.after(pulse) != bed
+    and (not beds.has(bed.after(pulse))
+      or (@hidden.pulses.get(sent.size) == pulse and @hidden.pulses[..sent.size] == sent))
 }
 
-pub type Refusal = solved | nothing_to_lift | changes_nothing
+pub type Refusal = solved | nothing_to_lift | changes_nothing | earlier_bed(undos: Size)
 
 // Says why the pulse wouldn't be counted after those played, or returns none if it would be.
 pub fn Puzzle.refusal(self, played: Trail, pulse: Pulse) -> Refusal? {
@@ -71,8 +72,17 @@ pub fn Puzzle.refusal(self, played: Trail, pulse: Pulse) -> Refusal? {
 
   if @goal.is_met(played.end()) { return :solved }
   if played.end().columns[pulse.vent].is_empty() { return :nothing_to_lift }
-  if played.end().after(pulse) == played.end() { return :changes_nothing }
-  none
+
+  // The hidden pulses have to solve the puzzle as they stand, even where they go round in a circle.
+  if @is_next_hidden(played.pulses, pulse) { return none }
+
+  undos = try played.undos_to(played.end().after(pulse))
+  if undos == 0 { :changes_nothing } else { :earlier_bed(undos) }
+}
+
+// True if those that were sent, and then this one, are exactly how the hidden pulses begin.
+fn Puzzle.is_next_hidden(self, sent: [Pulse], pulse: Pulse) -> Bool {
+  @hidden.pulses.get(sent.size) == pulse and @hidden.pulses[..sent.size] == sent
 }
 
 // True if a player could have sent these pulses from the first bed. That includes those that get

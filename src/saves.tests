@@ -120,6 +120,19 @@ test "a best and a dropped attempt outlast quitting" with scenarios {
   })
 }
 
+test "the beds that an attempt has had outlast quitting" with scenarios {
+  refusal = "You've had that bed. Undo 2 to get back to it."
+  on_machine(scene: () => {
+    var window = Window("6")
+    expect window.send("1/1 1/1").contains("Pulses 2 ")
+    before = files()
+    expect window.press("1{up} ").contains(refusal) and files() == before
+    expect window.reopen().contains("Pulses 2 ")
+    expect window.press("1{up} ").contains(refusal)
+    window.quit()
+  })
+}
+
 test "help is remembered" with scenarios {
   help = each("h", "s")
   on_machine(scene: () => {

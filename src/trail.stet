@@ -30,6 +30,11 @@ pub fn Trail.end(self) -> read Bed {
   @beds[@pulses.size]
 }
 
+// Returns the fewest undos that give this bed, or none if the trail has never had it.
+pub fn Trail.undos_to(self, bed: Bed) -> Size? {
+  @pulses.size - (try @beds.find_last_where(earlier => earlier == bed))
+}
+
 // True if this is what `longer` was when it had only its first `count` pulses.
 pub spec fn Trail.is_rewound(self, longer: Trail, count: Int) -> Bool {
   0 <= count <= longer.pulses.size

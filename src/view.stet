@@ -258,6 +258,7 @@ fn notice_text(notice: Notice) -> Text {
     :refused(:solved) => "The spring is at rest. To play this one again, press u or x."
     :refused(:nothing_to_lift) => "That would lift nothing, so it isn't counted."
     :refused(:changes_nothing) => "That would change nothing, so it isn't counted."
+    :refused(:earlier_bed(undos)) => "You've had that bed. Undo {undos} to get back to it."
     :nothing_to_replay => "There's no pulse to replay yet."
     :no_best_to_replay => "You haven't solved this one yet."
     :new_best => "New best!"

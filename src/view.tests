@@ -19,6 +19,12 @@ fn Player.new(level: Int = 1) -> Player {
   Player { app: App(level), session: ui.Session((80, 24)) }
 }
 
+// Starts from a save of these pulses, which an earlier version may have counted.
+fn Player.with_played(level: Level, played: [Pulse]) -> Player {
+  saved = Map.of_pairs([(level, Frozen.of(Progress { played }))])
+  Player { app: App(level, saved), session: ui.Session((80, 24)) }
+}
+
 // Starts again from nothing but the progress on each puzzle.
 fn Player.reopen(edit self) {
   saved = Map.of(@app.known_levels(), level => (level, Frozen.of(@app.progress_at(level))))
@@ -85,10 +91,10 @@ test "solving a puzzle earns stars, once the grains have settled" {
 }
 
 test "the heading gives par, and a longer solution earns fewer stars" {
-  (wasted, ending) = each((2, "★ ★ ☆  Solved in 3 pulses!"), (4, "★ ☆ ☆  Solved in 5 pulses!"))
-  var player = Player()
-  expect player.press("2" + " ".repeat(wasted)).contains("Pulses {wasted}   Par 1\n")
-  _ = player.press("h ")
+  (wasted, ending) = each((2, "★ ★ ☆  Solved in 4 pulses!"), (4, "★ ☆ ☆  Solved in 6 pulses!"))
+  var player = Player(3)
+  expect player.press("1 2 ".repeat(wasted / 2)).contains("Pulses {wasted}   Par 2\n")
+  _ = player.press("h h ")
   expect player.watch().contains(ending)
 }
 
@@ -225,8 +231,8 @@ test "with no finish near, a hint aims the next hidden pulse or says how many to
 }
 
 test "pulses that bring the bed back to where it was needn't be undone" {
-  var player = Player(17)
-  expect player.press("3  h").contains("That's the next hidden pulse.")
+  var player = Player.with_played(17, List.filled(2, Pulse { vent: 2, strength: 1 }))
+  expect player.press("h").contains("That's the next hidden pulse.")
 }
 
 // Sends pulses that are written as in "3/2 7/3": the vent as on the screen, and then the strength.
@@ -285,9 +291,9 @@ test "hints follow the hidden pulses only until a finish is near" {
 }
 
 // Tries every run of up to three pulses, the shortest first and then in the order of a dictionary,
-// and returns the first that wins.
-fn plain_finish(goal: Goal, start: Bed) -> List<Pulse>? {
-  var reached = Map.of_pairs([(copy start.columns, List<Pulse>())])
+// and returns the first that wins without making a bed that the attempt has had.
+fn plain_finish(goal: Goal, had: [Bed]) -> List<Pulse>? {
+  var reached = Map.of_pairs([(copy had[had.size - 1].columns, List<Pulse>())])
   for _ in 0..3 {
     var next = Map<List<List<Grain>>, List<Pulse>>()
     for columns, sent in reached {
@@ -295,6 +301,7 @@ fn plain_finish(goal: Goal, start: Bed) -> List<Pulse>? {
       for choice in 0..5 * columns.size {
         pulse = Pulse { vent: choice / 5, strength: choice % 5 + 1 }
         after = bed.after(pulse)
+        if had.has(after) { continue }
         if goal.is_met(after) { return sent + [pulse] }
         if sent.size < 2 and not next.has(after.columns) { next[after.columns] = sent + [pulse] }
       }
@@ -325,7 +332,7 @@ test "a hint gives any near finish" (level: EarlyLevel, to_go: Few, strays: [Pul
   game = player.app.game
   if game.is_solved() {
     expect screen.contains("The spring is at rest.")
-  } else if plain_finish(game.puzzle.goal, game.bed()) is some(pulses) {
+  } else if plain_finish(game.puzzle.goal, game.played.beds) is some(pulses) {
     expect screen.contains("You can finish in {pulses.size} pulse") and player.app.aim == pulses[0]
   } else {
     expect screen.contains("hidden pulse")
@@ -398,6 +405,64 @@ test "an empty column and a solved puzzle have their own messages" {
   player.expect_refusal(2, 1, "That would lift nothing, so it isn't counted.")
   player.send("1/1 3/5")
   player.expect_refusal(1, 1, "The spring is at rest. To play this one again, press u or x.")
+}
+
+fn had_that_bed(undos: Int) -> Text { "You've had that bed. Undo {undos} to get back to it." }
+
+test "a pulse that would make an earlier bed is refused, and undo gets there" {
+  var player = Player()
+  first_bed = copy player.app.game.bed()
+  player.send("2/1")
+  player.expect_refusal(2, 1, had_that_bed(1))
+  expect player.press("").contains("Pulses 1 ") and player.press("r").contains("Your pulse 1 of 1")
+  expect player.press("{escape}u").contains("Pulses 0 ") and player.app.game.bed() == first_bed
+}
+
+test "a bed that was undone, or left by starting over, can be made again" {
+  var player = Player(3)
+  player.send("3/3 3/1")
+  player.expect_refusal(3, 1, had_that_bed(1))
+  expect player.press("").contains("Pulses 2 ") and player.press("u").contains("Pulses 1 ")
+  player.send("3/1")
+  expect player.press("").contains("Pulses 2 ") and player.press("x").contains("Pulses 0 ")
+  player.send("3/3")
+  expect player.press("").contains("Pulses 1 ")
+}
+
+test "if an old save has had the bed twice, a refusal gives the fewest undos" {
+  var player = Player.with_played(1, List.filled(3, Pulse { vent: 1, strength: 1 }))
+  expect player.press("").contains("Pulses 3 ")
+  player.expect_refusal(2, 1, had_that_bed(1))
+}
+
+test "the hidden pulses' circle is counted only if it's sent exactly as they are" {
+  var player = Player(43)
+  player.send("4/1 4/1 4/1")
+  expect player.press("").contains("Pulses 3 ")
+  player.expect_refusal(4, 1, had_that_bed(2))
+
+  _ = player.press("x")
+  player.send("7/3 4/1 4/1")
+  player.expect_refusal(4, 1, had_that_bed(2))
+}
+
+test "a hint's finish goes round a bed that the attempt has had, even if that's longer" {
+  var player = Player(4)
+  player.send("3/5 2/1 2/1 2/1")
+  player.expect_refusal(2, 1, had_that_bed(1))
+  player.follow_hint(1, 1, "You can finish in 3 pulses.")
+  expect player.press("h h {escape}").contains("Solved in 7 pulses!")
+
+  // Through the refused bed, it would have taken two.
+  expect player.press("uuuuh").contains("You can finish in 1 pulse.")
+}
+
+test "a hint says to undo if the next hidden pulse would be refused" {
+  var player = Player(289)
+  player.send("7/1 1/1 3/2 1/2")  // The hidden pulses begin 1/1 7/1 3/2 1/2 1/1.
+  player.expect_refusal(1, 1, had_that_bed(1))
+  expect player.press("h").contains("Undo 1 to rejoin them.")
+  expect player.press("uh h h {escape}").contains("Solved in 6 pulses!")
 }
 
 test "with no pulses played, x does nothing" {
@@ -857,7 +922,7 @@ fn Notebook.play(edit self, move: Move, goal: Goal) -> Text {
       now = copy beds[beds.size - 1]
       pulse = Pulse { ..drawn, vent: drawn.vent % now.size }
       (_, after) = story(now, pulse)
-      if not (after == now or goal.is_met(Bed(now))) {
+      if not (beds.has(after) or goal.is_met(Bed(now))) {
         beds.push(after)
         _ = @crossed_out.swap_remove(@level)
       }
