@@ -21,6 +21,8 @@ const solving = """
   Make the pictured bands, or have every garnet on the surface at
   once. Par is the number of hidden pulses that made the puzzle, and
   matching it earns three stars. Undo is free.
+  A pulse that would change nothing, or make a bed that you've had in
+  this attempt, is refused and isn't counted.
   """
 
 pub fn page() {

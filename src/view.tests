@@ -663,6 +663,8 @@ test "the rules fit on the screen" {
   expect player.press("").contains("Press ? for the rules.")
   rules = player.press("?")
   expect rules.contains("◆◆◆ garnet") and rules.contains("Undo is free.")
+  expect rules.contains("A pulse that would change nothing, or make a bed that you've had in\n")
+  expect rules.contains("this attempt, is refused and isn't counted.")
   expect rules.contains("Esc back to the puzzle")
   expect player.press(each(escape, "\r", "?")).contains("Make this picture")
 }
