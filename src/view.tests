@@ -1,5 +1,6 @@
 // A Session runs the view with no terminal.
 import ./film { Shot }
+import ./game { hints_keep_promise, hints_win }
 import ./grain { Grain }
 import ./levels { puzzle_at }
 import ./progress { Progress, Solution }
@@ -982,6 +983,31 @@ fn expect_as_noted(moves: [Move]) {
 
 test "the screen agrees with a notebook after any moves" (moves: [Move; 16]) {
   expect_as_noted(moves)
+}
+
+// Sending one weak pulse several times over makes circles common.
+test "a refusal says what the story's beds call for" (level: EarlyLevel, runs: [(u8, Bool); 3]) {
+  var player = Player(level)
+  var beds: List<List<List<Grain>>> = [player.app.game.bed().columns]
+  for (drawn, is_weakest) in runs {
+    pulse = Pulse { vent: drawn % beds[0].size, strength: if is_weakest { 1 } else { 2 } }
+    for _ in 0..6 {
+      now = copy beds[beds.size - 1]
+      if now[pulse.vent].is_empty() or player.app.game.is_solved() { break }
+      (_, after) = story(now, pulse)
+      if beds.reversed().find(after) is some(undos) {
+        message = if undos == 0 { "{changes_nothing}" } else { had_that_bed(undos) }
+        player.expect_refusal(pulse.vent + 1, pulse.strength, message)
+        break
+      }
+
+      expect player.press(keys_to_send(pulse)).contains("Pulses {beds.size} ")
+      beds.push(after)
+    }
+  }
+
+  game = player.app.game
+  expect hints_win(game) and (game.is_solved() or hints_keep_promise(game))
 }
 
 test "each puzzle keeps its own pulses to undo" {
