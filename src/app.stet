@@ -261,6 +261,7 @@ pub fn App.fire(edit self) {
       and @game.bed() == (old @game).bed().after(old @aim)
       and @mode is :settling(replay)
       and replay.index == (old @game).played.pulses.size
+      and (@notice == old @notice or @notice == :new_best)
   }
 
   earlier = @game.best
@@ -310,6 +311,26 @@ pub fn undo_restores(app: App) -> Bool {
   tried.game.puzzle == app.game.puzzle
     and tried.game.played == app.game.played
     and tried.game.dropped is none
+}
+
+// When a refusal says to undo, that many give exactly the bed that the pulse would have made, and
+// no fewer do.
+pub fn refusal_keeps_promise(app: App) -> Bool {
+  claim result
+
+  var tried = App { ..app, notice: none }
+  tried.fire()
+  some(:refused(:earlier_bed(undos))) = tried.notice else return true
+  promised = app.game.bed().after(app.aim)
+  for undone in 0..undos {
+    invariant tried.game.played.is_rewound(app.game.played, app.game.played.pulses.size - undone)
+
+    if tried.game.bed() == promised { return false }
+    tried.dismiss()
+    tried.undo()
+  }
+
+  tried.game.bed() == promised
 }
 
 // If the player has pulses, starting over and then undoing gives them back exactly the game that

@@ -88,6 +88,14 @@ pub fn Game.fire(edit self, pulse: Pulse) {
   claim (old @played).is_rewound(@played, (old @played).pulses.size)
   claim if succeeds { @dropped is none }
 
+  // A pulse that would solve the puzzle is never refused.
+  claim if not (old self).is_solved() and @puzzle.goal.is_met((old self).bed().after(pulse)) {
+    succeeds
+  }
+
+  // A pulse that gets nowhere never takes the count over par.
+  claim if succeeds and (old @played).beds.has(@bed()) { @played.pulses.size <= @puzzle.par() }
+
   // A solution becomes the best unless an earlier one was as short.
   claim if succeeds and @is_solved() and not (old self).has_best_within(@played.pulses.size) {
     @best is some(best) and best.trail == @played and best.had_help == @has_had_help

@@ -69,6 +69,20 @@ pub fn Puzzle.refusal(self, played: Trail, pulse: Pulse) -> Refusal? {
   require pulse.vent < played.end().width()
 
   claim (result is none) == @counts(played.beds, played.pulses, pulse)
+  claim match result {
+    some(:solved) => @goal.is_met(played.end())
+    some(:nothing_to_lift) => played.end().columns[pulse.vent].is_empty()
+    some(:changes_nothing) => played.end().after(pulse).columns == played.end().columns
+    some(:earlier_bed(undos)) => undos > 0
+    none => true
+  }
+
+  // A solved puzzle, and then an empty column, come before any other reason.
+  claim if @goal.is_met(played.end()) {
+    result is some(:solved)
+  } else if played.end().columns[pulse.vent].is_empty() {
+    result is some(:nothing_to_lift)
+  }
 
   if @goal.is_met(played.end()) { return :solved }
   if played.end().columns[pulse.vent].is_empty() { return :nothing_to_lift }
