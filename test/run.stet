@@ -8,6 +8,7 @@ import tasks
 import extra/tui
 import /src/levels { puzzle_at }
 import /src/progress { Progress, Solution }
+import /src/pulse { Pulse }
 import /src/save_format
 
 // The running program. Its output is played on `screen`, which is a terminal emulator.
@@ -92,6 +93,23 @@ fn is_quick_with_a_thousand_played() {
   window.quit()
 }
 
+// An earlier version counted this circle every time. Refusals and hints both look through its beds.
+fn is_quick_with_a_long_attempt() {
+  io.remove_tree("state")
+  io.make_folders("state/sand", durable: false)
+  progress = Progress { played: List.filled(10_000, Pulse { vent: 2, strength: 1 }) }
+  io.save("state/sand/puzzle-17", save_format.encode(17, progress), durable: false)
+
+  var window = Window(17)
+  began = Clock.monotonic()
+  window.press("3 ", "You've had that bed. Undo 1 to get back to it.")
+  window.press("h", "That's the next hidden pulse.")
+  took = Clock.monotonic() - began
+  if took > 3s { panic("a refusal and a hint took {took}") }
+  window.press(" ", "Pulses 10001")
+  window.quit()
+}
+
 fn main() {
   // The first puzzle takes one pulse, of strength 4 from vent 2.
   play(1, "2\x1b[A\x1b[A\x1b[A ", "Solved in 1 pulse!")
@@ -108,4 +126,5 @@ fn main() {
 
   survives_a_kill()
   is_quick_with_a_thousand_played()
+  is_quick_with_a_long_attempt()
 }
