@@ -34,7 +34,7 @@
 - Puzzles grow to seven columns, and to a par of eight for pictures and five for garnets. None is locked.
 - Par is the number of hidden pulses, even where some of them go round in a circle, as in puzzle 43.
 - There's no limit on pulses. Par or better earns three stars, up to two over earns two, and any other solution one.
-- A hint never aims a pulse that would be refused, and its finishes use only pulses that would be counted. If the next hidden pulse would be refused, it says how many to undo to get to the bed that this would make.
+- A hint never aims a pulse that would be refused, and its finishes use only pulses that would be counted. If the next hidden pulse would be refused, it says how many to undo to get to the bed that this would make, even straight after another hint to undo.
 - If several pulses begin a shortest finish, a hint takes the leftmost vent, and then the lowest strength.
 - Undo, hints and watching the hidden pulses cost no stars.
 - A puzzle's best is my solution with the fewest pulses, and a tie keeps the earlier one. Undo and starting over never remove it.
@@ -44,7 +44,7 @@
 - A row says "under par" if its best beats par, and "in progress" if it has pulses and its bed is unsolved. The totals count every best, on any page.
 - A pulse is refused, and isn't counted, if the puzzle is solved, its column is empty, it would leave the bed as it is, or it would make an earlier bed of this attempt. The first of these that applies gives the message, and the last says the fewest undos that get to that bed.
 - Beds are the same if every column has the same colors in the same order. This attempt's beds are the first one and those after each pulse in my count, and not those that I've undone or left by starting over.
-- A refusal shows no moving grains, keeps my aim and any dropped attempt, and isn't help. The forecast doesn't warn of one.
+- A refusal shows no moving grains, keeps my aim and any dropped attempt, and isn't help.
 - With no pulses played, x does nothing. Like any key, it clears the last message.
 - A key pressed while a pulse is settling skips to the end, and then does what it usually does. "New best!" then still shows, unless that key leaves the solution.
 - In a replay, ↑ and ↓ play the earlier or later pulse from its start. If there's none, they change nothing, whether it's paused or playing.

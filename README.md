@@ -22,7 +22,11 @@ The lifted grains drop heaviest first, taking turns: straight down, one column l
 
 Each puzzle is made by running hidden pulses, and their number is its par. Par can sometimes be beaten.
 
-If your bed can be solved in three pulses or fewer, a hint aims the first pulse of a shortest solution.
+A pulse that gets you nowhere is refused, and isn't counted: one that would lift nothing, change nothing, or make
+a bed that you've had in this attempt. For the last, you're told how many to undo to get back to it. A few puzzles,
+such as 43, have hidden pulses that go round in a circle. Sent exactly as they are from the first bed, those all count, as they do in par.
+
+If your bed can be solved in three counted pulses or fewer, a hint aims the first pulse of a shortest solution.
 It looks no further than three. Otherwise it aims the next hidden pulse, or says how many to undo to rejoin them.
 
 After you start over, u brings back the whole attempt, until you send a counted pulse on that puzzle.
@@ -76,20 +80,27 @@ another copy of the game was running when this one started. You can still play.
 - A puzzle's bed, pulses and dropped attempt are as they were left, whatever is played on other puzzles in between. One that's opened for the first time is its number's puzzle, as it was saved, or else with no pulses.
 - Any vent and strength can be aimed. Aiming, hints, the rules, replays and browsing the list don't change the game, except to record help.
 
+*Refusals*
+- A pulse is refused if, and only if, the puzzle is solved, its column is empty, or it would make this bed or an earlier one of this attempt. The one exception is the next hidden pulse, when your attempt is exactly the hidden pulses before it.
+- A pulse that would solve the puzzle is never refused, and sending one that gets you nowhere never takes your count over par.
+- A refused pulse changes nothing but the message. Your game, dropped attempt, record of help and aim stay as they were, and no film starts.
+- The reason that's given is true, and a solved puzzle and then an empty column come before the others.
+- When a refusal says to undo N, that gives exactly the bed that the pulse would have made, and no fewer undos do.
+
 *Bests*
-- An opened puzzle's best is a run of pulses that you could have sent from its first bed, and that solves it. Nothing that you do removes it or makes it longer.
+- An opened puzzle's best is a run of pulses that you could have sent from its first bed, in this version or an earlier one, and that solves it. Nothing that you do removes it or makes it longer.
 - A solution becomes the best unless an earlier one was as short. It's marked if, and only if, you'd had help on that puzzle by then.
 - A hint that's given, or opening the hidden pulses, counts as help. A refused hint doesn't.
 
 *Saves*
 - Any game that's turned into the bytes of a save and read back is exactly as it was: its pulses, dropped attempt, best and use of help. Getting those bytes to the disk and back is only tested.
-- Whatever a save holds, every bed that you get is reached from the first by pulses that you could have sent.
+- Whatever a save holds, every bed that you get is reached from the first by pulses that had grains to lift, on an unsolved bed. Pulses that got nowhere are accepted in a save, since earlier versions counted them.
 - A copy that has found the folder locked by another never writes or renames a save after that.
 
 *Hints*
-- On an unsolved bed, a hint offers a finish if, and only if, there's one in three pulses or fewer. It aims the leftmost pulse, and then the weakest, that begins a shortest one.
-- When it offers a finish in N pulses, following the hints solves the puzzle in exactly N, and no fewer would do.
-- Otherwise it says how few pulses to undo to reach a bed that a hidden pulse was run on. If that's none, it aims that pulse.
+- On an unsolved bed, a hint offers a finish if, and only if, there's one in three counted pulses or fewer. It aims the leftmost pulse, and then the weakest, that begins a shortest one.
+- When it offers a finish in N pulses, following the hints solves the puzzle in exactly N, and no fewer would do without undoing.
+- Otherwise it says how few pulses to undo to reach a bed that a hidden pulse was run on. If that's none, it aims that pulse, or if that would be refused, says how few to undo to reach the bed that it would make.
 - Following the hints from any bed that you can reach solves the puzzle, and none of their pulses is refused. The proof assumes that there's enough memory, and stack for a search that goes three pulses deep.
 
 *Replays*
@@ -120,5 +131,5 @@ The proofs stop short of the terminal. They cover the actions that the keys call
 - What each kind of grain weighs, and that it has a face and a color of its own, with 16 colors, 256 or more.
 - That a number keeps its puzzle from one version to the next. Three hundred numbers are pinned: the first 150, the last 50, and two runs between.
 - That a number doesn't get the spare puzzle for a maker that gives up, and how long making one takes. Two numbers can still come to the same bed and goal by chance.
-- What a hint says on the screen, and that it comes quickly on the widest beds.
+- What a hint or a refusal says on the screen, and that it comes quickly on the widest beds and after 10,000 pulses.
 - The stars for solutions other than the hidden one.
