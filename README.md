@@ -82,38 +82,40 @@ another copy of the game was running when this one started. You can still play.
 
 *Refusals*
 - A pulse is refused if, and only if, the puzzle is solved, its column is empty, or it would make this bed or an earlier one of this attempt. The one exception is the next hidden pulse, when your attempt is exactly the hidden pulses before it.
-- A pulse that would solve the puzzle is never refused, and sending one that gets you nowhere never takes your count over par.
-- A refused pulse changes nothing but the message. Your game, dropped attempt, record of help and aim stay as they were, and no film starts.
-- The reason that's given is true, and a solved puzzle and then an empty column come before the others.
+- A pulse that's counted by that exception leaves your count within par at that moment. It can still cost you stars, if you then finish another way.
+- A pulse that would solve the puzzle is never refused.
+- A refused pulse changes nothing but the message. Your game, dropped attempt, record of help and aim stay as they were, and no grains move.
+- The reason that's given is true. If several apply, a solved puzzle comes first, and an empty column next.
 - When a refusal says to undo N, that gives exactly the bed that the pulse would have made, and no fewer undos do.
 
 *Bests*
-- An opened puzzle's best is a run of pulses that you could have sent from its first bed, in this version or an earlier one, and that solves it. Nothing that you do removes it or makes it longer.
-- A solution becomes the best unless an earlier one was as short. It's marked if, and only if, you'd had help on that puzzle by then.
-- A hint that's given, or opening the hidden pulses, counts as help. A refused hint doesn't.
+- An opened puzzle's best is a run of pulses that you could have sent from its first bed, in this version or an earlier one, and that solves it. While the game runs, nothing that you do in it removes that best or makes it longer.
+- A solution becomes the best unless an earlier one was as short. It's marked "with help" if, and only if, help had been recorded on that puzzle by then.
+- A hint that's given, or opening the hidden pulses, is recorded as help. A refused hint isn't. Nor is ordinary play, such as sending a counted pulse, but that's only tested.
 
 *Saves*
 - Any game that's turned into the bytes of a save and read back is exactly as it was: its pulses, dropped attempt, best and use of help. Getting those bytes to the disk and back is only tested.
 - Whatever a save holds, every bed that you get is reached from the first by pulses that had grains to lift, on an unsolved bed. Pulses that got nowhere are accepted in a save, since earlier versions counted them.
-- A copy that has found the folder locked by another never writes or renames a save after that.
+- Once a copy of the game has noted that another is running, it never writes or renames a save. That it does note this is only tested.
 
 *Hints*
 - On an unsolved bed, a hint offers a finish if, and only if, there's one in three counted pulses or fewer. It aims the leftmost pulse, and then the weakest, that begins a shortest one.
 - When it offers a finish in N pulses, following the hints solves the puzzle in exactly N, and no fewer would do without undoing.
-- Otherwise it says how few pulses to undo to reach a bed that a hidden pulse was run on. If that's none, it aims that pulse, or if that would be refused, says how few to undo to reach the bed that it would make.
-- Following the hints from any bed that you can reach solves the puzzle, and none of their pulses is refused. The proof assumes that there's enough memory, and stack for a search that goes three pulses deep.
+- Otherwise it gives the fewest undos to a bed that a hidden pulse was run on, or aims that pulse if you're already there. If the pulse would be refused, it gives the fewest undos to the bed that the pulse would make.
+- Following the hints from any bed that you can reach solves the puzzle, and none of their pulses is refused.
 
 *Replays*
-- A replay's shot is always from the film of one of this game's played, hidden or best pulses, on the bed that it was sent on.
+- A pulse is shown as a film of still shots. A replay shows only the films of this game's played, hidden or best pulses, each on the bed that it was sent on.
 - Sending a pulse shows that pulse. Your replay opens at your latest, and those of your best and the hidden pulses at the first.
 - Choosing a pulse plays it from its start, and asking for one before the first or after the last changes nothing.
 - A film starts with the bed before its pulse, ends with the bed after it, and has every grain in every shot. Making one never hangs or panics.
 
 *Puzzles*
-- Every number gives a puzzle, without hanging or panicking. The proof assumes that there's enough memory, and stack for a search that goes five pulses deep.
+- Every number gives a puzzle, without hanging or panicking.
 - A player who sends a puzzle's hidden pulses is never refused, and solves it with three stars. That rests on the check below.
 
 The proofs stop short of the terminal. They cover the actions that the keys call and the shots that the screen is given.
+They assume that there's enough memory, and enough stack for a search that goes five pulses deep.
 
 **Checked each time a puzzle is made:** each of its hidden pulses has grains to lift, they solve it, and it isn't solved before the last of them. It's proved that every puzzle has passed this check.
 
@@ -130,6 +132,6 @@ The proofs stop short of the terminal. They cover the actions that the keys call
 - Where the grains are in the middle of a film, the order in which a replay shows its shots, where a step leads, and its pace, including that a paused one stands still.
 - What each kind of grain weighs, and that it has a face and a color of its own, with 16 colors, 256 or more.
 - That a number keeps its puzzle from one version to the next. Three hundred numbers are pinned: the first 150, the last 50, and two runs between.
-- That a number doesn't get the spare puzzle for a maker that gives up, and how long making one takes. Two numbers can still come to the same bed and goal by chance.
+- How long a puzzle takes to make, and that making it succeeds. If it didn't, the number would get puzzle 2 or 3. Two numbers can also come to the same bed and goal by chance, as 3526 and 4106 do.
 - What a hint or a refusal says on the screen, and that it comes quickly on the widest beds and after 10,000 pulses.
 - The stars for solutions other than the hidden one.
