@@ -26,3 +26,28 @@ A pulse is written vent/strength. Each case starts with no saves, and was seen i
 - **Should the game notice saves that vanish during play?** Solve puzzle 4, open puzzle 5, and delete the files in the folder of saves, but not the folder. Send a pulse and quit. "Not saving" never shows, yet the game reopens at puzzle 1, and puzzle 4's best is gone. If the folder itself is removed, everything is written again.
 - **Should a save that's a symbolic link work?** If `puzzle-4` links to a good save outside the folder, the puzzle opens with no progress and "Not saving". Linking the whole folder works.
 - **Does a repeated puzzle matter?** README.md allows for it, and 3526 and 4106 do have the same bed and goal. They're the only such pair among those tried.
+
+## 2027-01-08, a second review, at 67f7f4e
+
+This looked where the first didn't. The code is the same, so its two bugs stand. Each case starts with no saves, and was seen in the built program.
+
+### What was tried
+- 920 replayed pulses, 549 of them on a bed with a full column, stepped forward and back without color. Each began and ended on the beds that a separate model gave. Every grain showed in every shot, except as in the first question below.
+- Terminals with no color, 16 colors and 256, of up to 1,000 by 1,000. Pasted text, function and keypad keys, Esc followed at once by another key, and a byte that isn't UTF-8.
+- Ctrl-Z and resuming, Ctrl-C, and four signals or closing the terminal while grains move. No pulse was lost, and no copy was left running.
+- A save written by the version before the ticket, a backup put back before and during play, and the folder moved away and back.
+- Hints partway round a hidden circle, and a search of 9,500 puzzles for a picture of par 5 or more that two pulses solve. There was none.
+- An attempt of 2,000 typed pulses, with its replay, undo and hint, and 36,000 steps in one replay. Keys stayed quick, and memory stayed at about 10 MB or less.
+
+### Bugs
+1. **A damaged save can be set aside with no message, ever.** This is minor, since its bytes are kept.
+   - Input: solve puzzle 4 by 1/1 and 3/5, quit, and overwrite `puzzle-4` with the word "sand". Start in a terminal of 80 by 23, and press q, as it suggests. Start again at 80 by 24.
+   - Right answer: one of the two runs says "A damaged save was set aside." The ticket that added saves (386eaca) asks for that, and NOTES.md says that the game waits while the terminal is too small.
+   - What it did: the first run renamed the save, and showed only "Enlarge the terminal". The second showed puzzle 4 with no pulses, no best and the usual welcome. Enlarging the first terminal, in place of quitting, does show the message.
+
+### For the owner to decide
+- **Should a rising grain hide the one that it passes, when there's no color?** With NO_COLOR=1, send 4/1 on puzzle 3, press r, and step forward. For one shot each, two chalks and a shell look exactly like amber at rest, `▐• •▌`, so a grain seems lost or recolored. Only the color of the edges would tell them apart. About one shot in 13 of those tried hid a grain.
+- **Should a relative XDG_STATE_HOME be ignored,** as the XDG convention has it? Set it to `rel`, or to `~/.state` in quotes, send a pulse on puzzle 4, and start again from another folder. It opens puzzle 1, with no progress and no warning. The second value also makes a folder named `~` wherever the game is started.
+- **Should a second Enter be able to end a dropped attempt?** On puzzle 4, send 1/1, and press x, l and Enter twice. The first Enter opens the puzzle and the second sends a counted pulse, so u no longer brings the attempt back.
+- **Should help in a second copy count?** Open puzzle 4 in two copies, press s in the second, and solve it in the first. The best isn't marked "with help".
+- **Does it matter that many puzzles share a short solution?** 3/2, 7/3, 2/5 and 5/5 solve puzzles 71, 97 and 152, each of par 8. By the model, they solve 69 of par 8 among the first 10,000.
