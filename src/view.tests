@@ -447,6 +447,47 @@ test "the hidden pulses' circle is counted only if it's sent exactly as they are
   player.expect_refusal(4, 1, had_that_bed(2))
 }
 
+fn that_counts(undos: Int) -> Text {
+  "That counts, but you've had this bed. Undo {undos} to have it in fewer pulses."
+}
+
+fn message_on(screen: Str) -> Text { screen.lines()[21].trim() }
+
+// Sends each pulse, and returns what's said once its grains have settled.
+fn Player.messages_after(edit self, pulses: Str) -> List<Text> {
+  pulses.words().map(pulse => {
+    @send(pulse)
+    message_on(@watch())
+  })
+}
+
+test "a circle that's counted gives a warning, which isn't help" {
+  var player = Player(43)
+  expect player.messages_after("4/1 4/1") == ["", ""]
+  player.send("4/1")
+  screen = if each(false, true) { player.press(left) } else { player.watch() }
+  expect message_on(screen) == that_counts(3) and screen.contains("Pulses 3 ")
+
+  _ = player.press("uuu")
+  player.send("7/1 4/3 7/3 2/3 2/3 5/4")
+  solved = player.watch()
+  expect solved.contains("★ ★ ★") and solved.contains("Best 6\n")
+}
+
+test "each counted pulse of a circle gives the warning, until one is refused" {
+  var player = Player(97)
+  expect player.messages_after("3/1 3/1 3/1 3/1")
+    == ["", that_counts(2), that_counts(2), had_that_bed(1)]
+  expect player.press("").contains("Pulses 3 ")
+}
+
+test "hidden pulses still earn three stars after a warning" {
+  var player = Player(289)
+  expect player.messages_after("1/1 7/1 3/2 1/2 1/1 5/5 6/4 3/5")
+    == ["", "", "", "", that_counts(2), "", "", ""]
+  expect player.press("").contains("★ ★ ★  Solved in 8 pulses!")
+}
+
 test "a hint's finish goes round a bed that the attempt has had, even if that's longer" {
   var player = Player(4)
   player.send("3/5 2/1 2/1 2/1")
