@@ -9,6 +9,8 @@ import ./replay { Control, Replay }
 pub type Notice =
   | welcome
   | refused(Refusal)
+  // The last pulse was counted, though it made a bed that the attempt had already had.
+  | circled(undos: Size)
   | nothing_to_replay
   | no_best_to_replay
   | started_over
@@ -331,6 +333,29 @@ pub fn refusal_keeps_promise(app: App) -> Bool {
   }
 
   tried.game.bed() == promised
+}
+
+// No pulse takes the player round in a circle unannounced. It's refused, or they're warned, and the
+// undos that are named lead to the first time that they had that bed.
+pub fn circle_is_announced(app: App) -> Bool {
+  require app.game.played.beds.has(app.game.bed().after(app.aim))
+
+  claim result
+
+  var tried = App { ..app, notice: none }
+  tried.fire()
+  if tried.notice is some(:refused(_)) { return tried.game == app.game }
+  some(:circled(undos)) = tried.notice else return false
+  promised = app.game.bed().after(app.aim)
+  spec sent = tried.game.played
+  for undone in 0..undos {
+    invariant tried.game.played.is_rewound(sent, sent.pulses.size - undone)
+
+    tried.dismiss()
+    tried.undo()
+  }
+
+  tried.game.played.beds.find(promised) == tried.game.played.pulses.size
 }
 
 // If the player has pulses, starting over and then undoing gives them back exactly the game that

@@ -259,6 +259,8 @@ fn notice_text(notice: Notice) -> Text {
     :refused(:nothing_to_lift) => "That would lift nothing, so it isn't counted."
     :refused(:changes_nothing) => "That would change nothing, so it isn't counted."
     :refused(:earlier_bed(undos)) => "You've had that bed. Undo {undos} to get back to it."
+    :circled(undos) =>
+      "That counts, but you've had this bed. Undo {undos} to have it in fewer pulses."
     :nothing_to_replay => "There's no pulse to replay yet."
     :no_best_to_replay => "You haven't solved this one yet."
     :new_best => "New best!"
