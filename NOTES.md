@@ -1,7 +1,7 @@
 # Notes
 
 ## Open questions
-- Should hidden pulses that go round in a circle be refused too? Ten of the first 1,000 puzzles have such a circle, starting with 43. If it were refused, sending the hidden pulses of 289, 395 or 638 wouldn't solve them, against rule 5, and rule 8 forbids changing them. So for now the next hidden pulse is always counted while my attempt is exactly the hidden pulses before it. Par includes the circle, so that costs no stars.
+None.
 
 ## Rules that must always hold
 1. No grain is ever lost, added or recolored.
@@ -23,6 +23,7 @@
 17. A save that couldn't be read is never overwritten, and a damaged one is kept unchanged.
 18. A refused pulse leaves my game exactly as it was.
 19. When a refusal tells me to undo N, doing so gives exactly the bed that the pulse would have made.
+20. No pulse takes me round in a circle unannounced: it's refused, or I'm warned, and the undos named give exactly that bed.
 
 ## Other rules
 - Rising grains pass through those that stay, which sink to the floor in their old order.
@@ -43,6 +44,8 @@
 - The list opens with the open puzzle selected, in pages of 15. ↑ and ↓ move by one, and ← and → by 15, or as far as the first or last puzzle.
 - A row says "under par" if its best beats par, and "in progress" if it has pulses and its bed is unsolved. The totals count every best, on any page.
 - A pulse is refused, and isn't counted, if the puzzle is solved, its column is empty, it would leave the bed as it is, or it would make an earlier bed of this attempt. The first of these that applies gives the message, and the last says the fewest undos that get to that bed.
+- The next hidden pulse is always counted while my attempt is exactly the hidden pulses before it. If it makes a bed that this attempt has had, it says "That counts, but you've had this bed. Undo 3 to have it in fewer pulses." The number goes back to the first time. The warning isn't help.
+- That warning shows once the grains settle or a key skips them, unless that key changes my game, leaves the bed or has its own message. If the key opens a replay, the rules or the list, the warning waits until I'm back.
 - Beds are the same if every column has the same colors in the same order. This attempt's beds are the first one and those after each pulse in my count, and not those that I've undone or left by starting over.
 - A refusal shows no moving grains, keeps my aim and any dropped attempt, and isn't help.
 - With no pulses played, x does nothing. Like any key, it clears the last message.

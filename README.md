@@ -25,6 +25,7 @@ Each puzzle is made by running hidden pulses, and their number is its par. Par c
 A pulse that gets you nowhere is refused, and isn't counted: one that would lift nothing, change nothing, or make
 a bed that you've had in this attempt. For the last, you're told how many to undo to get back to it. A few puzzles,
 such as 43, have hidden pulses that go round in a circle. Sent exactly as they are from the first bed, those all count, as they do in par.
+You're then warned, and told how many to undo to get back to the first time that you had that bed.
 
 If your bed can be solved in three counted pulses or fewer, a hint aims the first pulse of a shortest solution.
 It looks no further than three. Otherwise it aims the next hidden pulse, or says how many to undo to rejoin them.
@@ -87,6 +88,7 @@ another copy of the game was running when this one started. You can still play.
 - A refused pulse changes nothing but the message. Your game, dropped attempt, record of help and aim stay as they were, and no grains move.
 - The reason that's given is true. If several apply, a solved puzzle comes first, and an empty column next.
 - When a refusal says to undo N, that gives exactly the bed that the pulse would have made, and no fewer undos do.
+- A counted pulse gives the warning if, and only if, it makes a bed that this attempt has had. The undos that it names lead back to the first time that you had that bed, and a warning never stays once it's untrue.
 
 *Bests*
 - An opened puzzle's best is a run of pulses that you could have sent from its first bed, in this version or an earlier one, and that solves it. While the game runs, nothing that you do in it removes that best or makes it longer.
@@ -133,5 +135,5 @@ They assume that there's enough memory, and enough stack for a search that goes 
 - What each kind of grain weighs, and that it has a face and a color of its own, with 16 colors, 256 or more.
 - That a number keeps its puzzle from one version to the next. Three hundred numbers are pinned: the first 150, the last 50, and two runs between.
 - How long a puzzle takes to make, and that making it succeeds. If it didn't, the number would get puzzle 2 or 3. Two numbers can also come to the same bed and goal by chance, as 3526 and 4106 do.
-- What a hint or a refusal says on the screen, and that it comes quickly on the widest beds and after 10,000 pulses.
+- What a hint, a refusal or a warning says on the screen, and which keys leave a warning there. That hints and refusals come quickly on the widest beds and after 10,000 pulses.
 - The stars for solutions other than the hidden one.

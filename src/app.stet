@@ -61,6 +61,9 @@ pub type App {
     :aiming | :reading_rules | :browsing(_) => true
   }
 
+  // A warning of a circle never outlasts the bed and the count that it's true of.
+  claim if @notice is some(:circled(undos)) { undos > 0 and undos == @game.played.circle_size() }
+
   // Whatever the player does, the puzzles that they aren't playing stay as they were left.
   claim every method except [change_puzzle, open_puzzle, take_up] {
     @level == old @level
@@ -263,7 +266,8 @@ pub fn App.fire(edit self) {
       and @game.bed() == (old @game).bed().after(old @aim)
       and @mode is :settling(replay)
       and replay.index == (old @game).played.pulses.size
-      and (@notice == old @notice or @notice == :new_best)
+      and (@notice == old @notice or @notice is none | some(:new_best | :circled(_)))
+      and (@notice is some(:circled(_))) == (old @game).played.beds.has(@game.bed())
   }
 
   earlier = @game.best
@@ -272,7 +276,15 @@ pub fn App.fire(edit self) {
     return
   }
 
-  if earlier is not none and @game.best != earlier { @notice = :new_best }
+  undos = @game.played.circle_size()
+  if undos > 0 {
+    @notice = :circled(undos)
+  } else if earlier is not none and @game.best != earlier {
+    @notice = :new_best
+  } else if @notice is some(:circled(_)) {
+    @notice = none
+  }
+
   @mode = :settling(Replay.of_last(@game.played))
 }
 

@@ -22,7 +22,8 @@ const solving = """
   once. Par is the number of hidden pulses that made the puzzle, and
   matching it earns three stars. Undo is free.
   A pulse that would change nothing, or make a bed that you've had in
-  this attempt, is refused and isn't counted.
+  this attempt, is usually refused. But while you follow the hidden
+  pulses exactly, it counts, and you're told how many to undo.
   """
 
 pub fn page() {

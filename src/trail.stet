@@ -35,6 +35,14 @@ pub fn Trail.undos_to(self, bed: Bed) -> Size? {
   @pulses.size - (try @beds.find_last_where(earlier => earlier == bed))
 }
 
+// Returns how many undos lead back to the first time that the trail had its last bed. That's 0 if
+// the bed is new.
+pub fn Trail.circle_size(self) -> Size {
+  claim @beds.find(@end()) == @pulses.size - result
+
+  @pulses.size - (@beds.find(@end()) else panic("a trail has its own last bed"))
+}
+
 // True if this is what `longer` was when it had only its first `count` pulses.
 pub spec fn Trail.is_rewound(self, longer: Trail, count: Int) -> Bool {
   0 <= count <= longer.pulses.size

@@ -488,6 +488,50 @@ test "hidden pulses still earn three stars after a warning" {
   expect player.press("").contains("★ ★ ★  Solved in 8 pulses!")
 }
 
+test "a warning says what the story's beds call for" {
+  var player = Player(each(43, 97, 124, 152, 286, 289, 394, 395, 436, 638))
+  var beds: List<List<List<Grain>>> = [player.app.game.bed().columns]
+  for pulse in copy player.app.game.puzzle.hidden.pulses {
+    (_, after) = story(beds[beds.size - 1], pulse)
+    expected = beds.find(after).map(first => that_counts(beds.size - first)) else ""
+    expect message_on(player.press(keys_to_send(pulse) + escape)) == expected
+    beds.push(after)
+  }
+}
+
+test "a key that skips a circle shows the warning, if it's still true and there's no other news" {
+  (keys, message) = each(
+    (up, that_counts(3)),
+    ("2", that_counts(3)),
+    ("z", that_counts(3)),
+    ("r\x1b", that_counts(3)),
+    ("?\x1b", that_counts(3)),
+    ("22", ""),
+    ("u", ""),
+    ("n", ""),
+    ("x", "Started over. Press u to get your pulses back."),
+    ("b", "You haven't solved this one yet."),
+    ("h", "That's the next hidden pulse. Press Space to send it."),
+    (" ", had_that_bed(2)),
+  )
+
+  var player = Player(43)
+  player.send("4/1 4/1 4/1")
+  expect message_on(player.press(keys)) == message
+}
+
+test "a warning goes back to the first time of several" {
+  var player = Player(152)
+  expect player.messages_after("3/1 3/1 3/1 3/1").last() == that_counts(4)
+}
+
+test "a pulse that skips a circle and makes a new bed doesn't get its warning" {
+  var player = Player(1829)
+  player.send("1/1 1/2")
+  expect player.app.notice == :circled(2)
+  expect player.press(" ").contains("Pulses 3 ") and message_on(player.watch()) == ""
+}
+
 test "a hint's finish goes round a bed that the attempt has had, even if that's longer" {
   var player = Player(4)
   player.send("3/5 2/1 2/1 2/1")
@@ -706,7 +750,8 @@ test "the rules fit on the screen" {
   rules = player.press("?")
   expect rules.contains("◆◆◆ garnet") and rules.contains("Undo is free.")
   expect rules.contains("A pulse that would change nothing, or make a bed that you've had in\n")
-  expect rules.contains("this attempt, is refused and isn't counted.")
+  expect rules.contains("this attempt, is usually refused. But while you follow the hidden\n")
+  expect rules.contains("pulses exactly, it counts, and you're told how many to undo.")
   expect rules.contains("Esc back to the puzzle")
   expect player.press(each(escape, "\r", "?")).contains("Make this picture")
 }
