@@ -174,6 +174,24 @@ test "saves go under XDG_STATE_HOME, or else under HOME" with scenarios {
   })
 }
 
+test "an XDG_STATE_HOME that doesn't begin with / is unset, and saves there are left alone"
+    with scenarios {
+  state = each("rel", "~/.state")
+  stray = save_format.encode(4, Progress { has_had_help: true })
+  folder = "/home/.local/state/sand"
+  on_machine(["XDG_STATE_HOME={state}", "HOME=/home"], () => {
+    write_file("{state}/sand/puzzle-4", stray)
+    before = files()
+    var window = Window("4")
+    _ = window.send("1/1")
+    expect summary(window.reopen()) == "Puzzle 4: Pulses 1"
+    window.quit()
+    made = files().keys().filter(name => not before.has(name))
+    expect made.sorted() == ["{folder}/open", "{folder}/puzzle-4"]
+    expect before.all((name, contents) => files().get(name) == contents)
+  })
+}
+
 test "with no folder for saves, the game says so and can be played" with scenarios {
   on_machine(["XDG_STATE_HOME=", "HOME="], () => {
     var window = Window("2")
