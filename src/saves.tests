@@ -192,6 +192,32 @@ test "an XDG_STATE_HOME that doesn't begin with / is unset, and saves there are 
   })
 }
 
+table PathPiece | text: Str {
+  slash         | "/"
+  word          | "rel"
+  dot           | "./"
+  tilde         | "~"
+  variable      | "$HOME"
+  space         | " "
+  nothing       | ""
+}
+
+test "whatever the variables hold, no save goes where the starting folder would choose" (
+  state_pieces: [PathPiece; 2],
+  home_pieces: [PathPiece; 2],
+) with scenarios {
+  state = state_pieces.map(piece => piece.text).join("")
+  home = home_pieces.map(piece => piece.text).join("")
+  on_machine(["XDG_STATE_HOME={state}", "HOME={home}"], () => {
+    var window = Window()
+    is_saving = not window.press("").contains("Not saving")
+    window.quit()
+    expect files().all((name, _) => name.starts_with("/"))
+    expect is_saving == (state.starts_with("/") or home.starts_with("/"))
+    expect is_saving == not files().is_empty()
+  })
+}
+
 test "with no folder for saves, the game says so and can be played" with scenarios {
   on_machine(["XDG_STATE_HOME=", "HOME="], () => {
     var window = Window("2")
