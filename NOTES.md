@@ -62,5 +62,5 @@ None.
 - If a save couldn't be read and its puzzle is opened without it, that puzzle isn't saved until the game is started again. One that can be read before then is loaded at the next change. The note of which puzzle is open is replaced only once it can be read.
 - A folder of saves that's removed during a game is made again at the next change, with all my progress.
 - A second copy loads my saves, but writes nothing and shows "Not saving" until it ends. It leaves a damaged save where it is, and doesn't mention it.
-- An XDG_STATE_HOME that's empty counts as unset.
+- A HOME that doesn't begin with `/` counts as unset, just as such an XDG_STATE_HOME does. Saves that an earlier version made under either are neither read nor changed.
 - If 200 tries made no puzzle for a number, it would get puzzle 2, or puzzle 3 in place of one with garnets, though the list would give the title and par that were meant. No such number is known.

@@ -52,10 +52,14 @@ after a hint on that puzzle, or after watching its hidden pulses.
 ## Your progress
 
 Every change is saved at once, in `$XDG_STATE_HOME/sand`, or in `~/.local/state/sand` if that isn't set.
+A value that doesn't begin with `/`, such as `rel` or an unexpanded `~/.state`, counts as unset.
 
 **To erase your progress,** quit the game and remove that folder:
 
-    rm -r "${XDG_STATE_HOME:-$HOME/.local/state}/sand"
+    case "$XDG_STATE_HOME" in
+      /*) rm -r "$XDG_STATE_HOME/sand" ;;
+      *) rm -r "$HOME/.local/state/sand" ;;
+    esac
 
 To erase just puzzle 12, quit and remove the file `puzzle-12` there.
 

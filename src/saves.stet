@@ -60,8 +60,13 @@ pub fn starting_again_restores(app: App) -> Bool {
 }
 
 fn find_folder() -> Path? {
-  (settings.path("XDG_STATE_HOME/sand") catch _ { none })
-    else (settings.path("HOME/.local/state/sand") catch _ { none })
+  if_absolute(settings.path("XDG_STATE_HOME/sand") catch _ { none })
+    else if_absolute(settings.path("HOME/.local/state/sand") catch _ { none })
+}
+
+// Any other path would make the player's progress depend on the folder that they start in.
+fn if_absolute(path: Path?) -> Path? {
+  if (try path).display().starts_with("/") { path } else { none }
 }
 
 // Returns true if this copy has the folder to itself. A lock stays with its folder, so one that

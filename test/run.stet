@@ -22,7 +22,7 @@ fn Window.new(puzzle: Int) -> Window {
     rows: 24,
     columns: 80,
     // A script starts in an empty folder, so the player's own saves are never touched.
-    settings: [exec.EnvVar { name: "XDG_STATE_HOME", value: "state" }, exec.unset("HOME")],
+    settings: [exec.any_env("XDG_STATE_HOME", "{io.real_path(".")}/state"), exec.unset("HOME")],
     input_permit: exec.any_input(),
   }
 
