@@ -778,6 +778,30 @@ test "on any terminal with colors, all that's drawn can be seen" {
   }
 }
 
+// The five cells of each place above the open vent, without their colors.
+fn places_above_vent(screen: Str) -> List<Text> {
+  rows = screen.lines().map(line => line.pad_end(80).char_list())
+  middle = rows[17].find('▲') else panic("no vent is open")
+  rows[3..17].map(row => row[middle - 2..middle + 3].map(cell => "{cell}").join(""))
+}
+
+test "without color, the grains that an amber passes don't look like amber" {
+  var player = Player(3), rising = 0
+  player.send("4/1")
+  var screen = player.press("r")
+  while not screen.contains("The bed has settled.") {
+    if screen.contains("The lifted grains rise") {
+      places = places_above_vent(screen)
+      expect not places.has("▐• •▌") and places.any(place => place.contains("• •"))
+      rising += 1
+    }
+
+    screen = player.press(right)
+  }
+
+  expect rising >= 3
+}
+
 const all_keys: List<Text> = [
   up,
   down,
