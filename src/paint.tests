@@ -1,5 +1,5 @@
 import colors { ColorSupport }
-import ./film { shots_of }
+import ./film { Mote, shots_of }
 import ./levels { max_width }
 import ./pulse { max_strength }
 import ./sight { moving, palettes, picture_on, shown_in, spring_on, still }
@@ -110,11 +110,51 @@ test "a picture is drawn grain for grain" {
     == [[:slate, :garnet, :jade], [:amber, :shell, none], [:jade, :chalk, none]]
 }
 
+// The characters at a place, which is all that a terminal without color shows of it.
+fn look_at(screen: Str, column: Int, height: Int) -> Text {
+  row = screen.lines()[row_at(height)].char_list()
+  row[middle_of(column) - 2..middle_of(column) + 3].map(cell => "{cell}").join("")
+}
+
+// How a grain looks when it has a place to itself.
+type Looks { resting: Text, aimed_at: Text, moving: Text }
+
+fn looks_of(grain: Grain) -> Looks {
+  bed = Bed([[grain]])
+  var frame = Frame.new((spring_cells(1), spring_rows))
+  spring(edit frame, bed)
+  resting = look_at(frame.text(), 0, 0)
+  aim(edit frame, bed, Pulse { vent: 0, strength: 1 })
+  aimed_at = look_at(frame.text(), 0, 0)
+  spring_in_motion(edit frame, Shot { vent: 0, resting: [[]], cloud: [Mote { grain, height: 0 }] })
+  Looks { resting, aimed_at, moving: look_at(frame.text(), 0, 0) }
+}
+
+// Checks that each resting grain looks like itself, or if it shares its place, like no single
+// grain.
+fn expect_no_disguise(screen: Str, shot: Shot, looks: [Looks]) {
+  for column, grains in shot.resting {
+    for at, grain in grains {
+      height = if column == shot.vent { shot.gap + at } else { at }
+      place = (2 * (column - shot.vent), height)
+      seen = look_at(screen, column, height)
+      if shot.cloud.first_where(mote => (mote.across, mote.height) == place) is some(passing) {
+        expect not looks.any(alone => [alone.resting, alone.aimed_at, alone.moving].has(seen))
+        expect seen.contains(face_of(passing.grain))
+      } else {
+        expect seen == looks[Int(grain)].resting
+      }
+    }
+  }
+}
+
 fn expect_drawn(bed: Bed, pulse: Pulse) {
+  looks = Grain.all.map(grain => looks_of(grain))
   for shot in shots_of(bed, pulse) {
     var frame = Frame.new((spring_cells(bed.width()), spring_rows))
     spring_in_motion(edit frame, shot)
     expect spring_on(frame) == moving(shot)
+    expect_no_disguise(frame.text(), shot, looks)
   }
 }
 
