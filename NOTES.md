@@ -24,9 +24,11 @@ None.
 18. A refused pulse leaves my game exactly as it was.
 19. When a refusal tells me to undo N, doing so gives exactly the bed that the pulse would have made.
 20. No pulse takes me round in a circle unannounced: it's refused, or I'm warned, and the undos named give exactly that bed.
+21. However few colors I have, no shot makes a resting grain look like another kind at rest.
 
 ## Other rules
 - Rising grains pass through those that stay, which sink to the floor in their old order.
+- A place that a moving grain shares with a resting one never looks like a single grain, whether resting, moving or aimed at. The moving grain's face stays visible.
 - A garnet is heavy.
 - Among lifted grains of one weight, the lowest drops first.
 - A column holds ten grains. A grain that spills against a full column or a bank slides back to the vent's column, and has still used its turn.

@@ -19,6 +19,7 @@ It needs a terminal of at least 80 by 24, and can be played without color.
 Choose a vent and a strength from 1 to 5. Each step of strength is a force of 3. A grain rises if the
 force left after the grains beneath it is enough for its weight, and the others sink to the floor.
 The lifted grains drop heaviest first, taking turns: straight down, one column left, one column right.
+A rising grain covers the face of each grain that it passes. That place then has shaded edges, as in `▒• •▒`.
 
 Each puzzle is made by running hidden pulses, and their number is its par. Par can sometimes be beaten.
 
@@ -137,6 +138,7 @@ They assume that there's enough memory, and enough stack for a search that goes 
 - That the game waits while the terminal is too small.
 - Where the grains are in the middle of a film, the order in which a replay shows its shots, where a step leads, and its pace, including that a paused one stands still.
 - What each kind of grain weighs, and that it has a face and a color of its own, with 16 colors, 256 or more.
+- That without color, no shot makes a resting grain look like another kind, or a place that two grains share look like one.
 - That a number keeps its puzzle from one version to the next. Three hundred numbers are pinned: the first 150, the last 50, and two runs between.
 - How long a puzzle takes to make, and that making it succeeds. If it didn't, the number would get puzzle 2 or 3. Two numbers can also come to the same bed and goal by chance, as 3526 and 4106 do.
 - What a hint, a refusal or a warning says on the screen, and which keys leave a warning there. That hints and refusals come quickly on the widest beds and after 10,000 pulses.

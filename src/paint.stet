@@ -63,16 +63,22 @@ fn water_at(height: Int) -> Color { :rgb(8, u8(36 + 3 * height), u8(52 + 4 * hei
 
 pub fn spring(edit frame: Frame, bed: Bed) {
   basin(edit frame, bed.width())
-  for column, grains in bed.columns { pile(edit frame, column, 0, grains) }
+  for column, grains in bed.columns {
+    for height, grain in grains { resting_grain(edit frame, column, height, grain) }
+  }
 }
 
-fn pile(edit frame: Frame, column: Size, base: Int, grains: [Grain]) {
-  for at, grain in grains {
-    height = base + at
-    edges = Style { color: color_of(grain), background: water_at(height) }
-    frame.put(middle_of(column) - 2, row_at(height), "▐   ▌", edges)
-    frame.put(middle_of(column) - 1, row_at(height), face_of(grain), style_of(grain))
-  }
+// One that's being passed has shaded edges, or without color it would take on the other's looks.
+fn resting_grain(
+  edit frame: Frame,
+  column: Size,
+  height: Int,
+  grain: Grain,
+  is_passed: Bool = false,
+) {
+  edges = Style { color: color_of(grain), background: water_at(height) }
+  frame.put(middle_of(column) - 2, row_at(height), if is_passed { "▒   ▒" } else { "▐   ▌" }, edges)
+  frame.put(middle_of(column) - 1, row_at(height), face_of(grain), style_of(grain))
 }
 
 // A grain in the water is drawn narrower, so that one at rest still shows behind it.
@@ -81,7 +87,12 @@ pub fn spring_in_motion(edit frame: Frame, shot: Shot) {
   open_vent(edit frame, shot.vent)
   if shot.phase is :rising | :sorting | :spilling { bubbles(edit frame, shot) }
   for column, grains in shot.resting {
-    pile(edit frame, column, if column == shot.vent { shot.gap } else { 0 }, grains)
+    across = 2 * (column - shot.vent)
+    for at, grain in grains {
+      height = if column == shot.vent { shot.gap + at } else { at }
+      is_passed = shot.cloud.any(mote => mote.across == across and mote.height == height)
+      resting_grain(edit frame, column, height, grain, is_passed)
+    }
   }
 
   for mote in shot.cloud {

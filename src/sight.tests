@@ -47,11 +47,13 @@ fn all_swatches() -> List<List<Cell>> {
 pub data Place { across: Int, height: Int }
 
 // A grain at rest has wide edges in its color. One in the water has only a face, which may cover
-// that of a grain at rest. One that the next pulse would lift has arrows in place of its edges.
+// that of a grain at rest, whose edges are then shaded. One that the next pulse would lift has
+// arrows in place of its edges.
 pub data Sight {
   edges: Map<Place, Grain> = Map(),
   faces: Map<Place, Grain> = Map(),
   arrows: Set<Place> = Set(),
+  shaded: Set<Place> = Set(),
 }
 
 pub fn spring_on(frame: Frame) -> Sight {
@@ -67,13 +69,15 @@ pub fn spring_on(frame: Frame) -> Sight {
     var middle = 2
     while middle < end - 1 {
       place = Place { across: middle - first, height: floor - 1 - at }
-      if row[middle - 2].char == '▐' and row[middle + 2].char == '▌' {
+      sides = (row[middle - 2].char, row[middle + 2].char)
+      if sides is ('▐', '▌') | ('▒', '▒') {
         color = row[middle - 2].style.color
         sight.edges[place] = Grain.all.first_where(grain => swatch(grain).style.background == color)
           else panic("no grain has that color")
       }
 
-      if row[middle - 2].char == '↑' and row[middle + 2].char == '↑' { _ = sight.arrows.add(place) }
+      if sides is ('▒', '▒') { _ = sight.shaded.add(place) }
+      if sides is ('↑', '↑') { _ = sight.arrows.add(place) }
 
       // Two faces can touch, so no cell is read twice.
       if face_at(row, middle, swatches) is some(grain) {
@@ -122,7 +126,9 @@ pub fn moving(shot: Shot) -> Sight {
 
   for mote in shot.cloud {
     aside = mote.across.sign() * [0, 3, 5][mote.across.abs()]
-    sight.faces[Place { across: 5 * shot.vent + aside, height: mote.height }] = mote.grain
+    place = Place { across: 5 * shot.vent + aside, height: mote.height }
+    sight.faces[place] = mote.grain
+    if sight.edges.has(place) { _ = sight.shaded.add(place) }
   }
 
   sight
