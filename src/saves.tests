@@ -311,6 +311,35 @@ test "a save that no player could have made is set aside, whatever its checksum"
   })
 }
 
+fn Window.too_small(arguments: Str = "") -> Window {
+  var window = Window(arguments)
+  window.process.resize(80, 23)
+  expect window.press("").contains("Enlarge")
+  expect not window.process.terminal_output().contains("Puzzle")
+  window
+}
+
+test "a damaged save is announced on the first screen that's large enough" with scenarios {
+  enlarges = each(false, true)
+  on_machine(scene: () => {
+    var window = Window("4")
+    _ = window.send("1/1 3/5")
+    window.quit()
+    write_file("/state/sand/puzzle-4", "sand")
+    window = Window.too_small()
+    window.quit()
+
+    window = Window.too_small()
+    if enlarges { window.process.resize(80, 24) } else { _ = window.reopen() }
+    screen = window.press("")
+    expect screen.contains(set_aside_notice) and not screen.contains("Not saving")
+    expect summary(screen) == "Puzzle 4: Pulses 0"
+    expect copies_of("sand") == 1 and files().has("/state/sand/puzzle-4.damaged-1")
+    expect not window.reopen().contains(set_aside_notice)
+    window.quit()
+  })
+}
+
 test "an earlier version's save opens with the pulses that got nowhere" with scenarios {
   lone_grain = Pulse { vent: 3, strength: 3 }
   pulses: List<Pulse> = [lone_grain, Pulse { vent: 0, strength: 1 }, Pulse { vent: 2, strength: 5 }]
