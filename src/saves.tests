@@ -311,9 +311,9 @@ test "a save that no player could have made is set aside, whatever its checksum"
   })
 }
 
-fn Window.too_small(arguments: Str = "") -> Window {
+fn Window.too_small(arguments: Str = "", columns: Int = 80, rows: Int = 23) -> Window {
   var window = Window(arguments)
-  window.process.resize(80, 23)
+  window.process.resize(columns, rows)
   expect window.press("").contains("Enlarge")
   expect not window.process.terminal_output().contains("Puzzle")
   window
@@ -336,6 +336,75 @@ test "a damaged save is announced on the first screen that's large enough" with 
     expect summary(screen) == "Puzzle 4: Pulses 0"
     expect copies_of("sand") == 1 and files().has("/state/sand/puzzle-4.damaged-1")
     expect not window.reopen().contains(set_aside_notice)
+    window.quit()
+  })
+}
+
+type Damage = note | open_puzzle | other_puzzle | forgery
+type Exit = quit | ctrl_c | hangup | kill
+type SmallRun { is_narrow: Bool, has_number: Bool, exit: Exit }
+
+test "no runs in a small terminal cost the news of any damage" (damage: Damage, runs: [SmallRun; 2])
+    with scenarios {
+  on_machine(scene: () => {
+    write_file("/state/sand/open", save_format.encode_open(4))
+    match damage {
+      :note => write_file("/state/sand/open", "sand")
+      :open_puzzle => write_file("/state/sand/puzzle-4", "sand")
+      :other_puzzle => write_file("/state/sand/puzzle-9", "sand")
+      :forgery =>
+        write_file("/state/sand/puzzle-4", save_format.encode(4, Progress { is_solved: true }))
+    }
+
+    for run in runs {
+      arguments = if run.has_number { "4" } else { "" }
+      var small = if run.is_narrow {
+        Window.too_small(arguments, 79, 24)
+      } else {
+        Window.too_small(arguments)
+      }
+
+      _ = small.press("1 n")
+      match run.exit {
+        :quit => small.process.type_text("q")
+        :ctrl_c => small.process.type_text("\x03")
+        :hangup => small.process.signal(:hup)
+        :kill => small.process.signal(:kill)
+      }
+
+      expect small.process.wait_for_exit(1s) is not none
+    }
+
+    var window = Window()
+    expect window.press("").contains(set_aside_notice)
+
+    // No earlier frame had the welcome in its place.
+    expect not window.process.terminal_output().contains("Choose")
+    expect not window.reopen().contains(set_aside_notice)
+    window.quit()
+  })
+}
+
+test "damage that any key finds is announced at once, beside that key's own news" with scenarios {
+  (key, news) = each(
+    (" ", "Pulses 3 "),
+    (" \x1b", "That counts, but you've had this bed."),
+    (" u", "Pulses 2 "),
+    ("u", "Pulses 1 "),
+    ("x", "Started over."),
+    ("h", "That's the next hidden pulse."),
+    ("s", "Hidden pulse 1 "),
+    ("n", "Puzzle 44:"),
+  )
+
+  on_machine(scene: () => {
+    var window = Window("43")
+    _ = window.send("4/1 4/1")
+    for name in ["open", "puzzle-43"] { write_file("/state/sand/{name}", "sand") }
+    screen = window.press(key)
+    expect screen.contains(set_aside_notice) and screen.contains(news)
+    expect screen.contains("q quit") and not screen.contains("…")
+    expect not window.press("{escape}1").contains(set_aside_notice)
     window.quit()
   })
 }
