@@ -25,6 +25,7 @@ None.
 19. When a refusal tells me to undo N, doing so gives exactly the bed that the pulse would have made.
 20. No pulse takes me round in a circle unannounced: it's refused, or I'm warned, and the undos named give exactly that bed.
 21. However few colors I have, no shot makes a resting grain look like another kind at rest.
+22. A terminal that's too small never costs me the news of a damaged save.
 
 ## Other rules
 - Rising grains pass through those that stay, which sink to the floor in their old order.
@@ -58,6 +59,8 @@ None.
 - The heading leaves out the game's name when a long number needs the room.
 - Each puzzle's pulses, dropped attempt, best and use of help are saved as they change, and so is which puzzle is open. The aim isn't.
 - A save is damaged if it's unreadable as one, or holds pulses that couldn't have been played or a best that doesn't solve its puzzle. What it held starts afresh.
+- A damaged save stays where it is until the terminal is large enough, in that run or a later one. The first such screen says "A damaged save was set aside." One that was forged along with its checksum also waits for its puzzle to be open.
+- Damage that's found during play is announced at once, even while grains move or in a replay. If there's another message too, both show, in place of the forecast or "Press n for the next puzzle."
 - Pulses that got nowhere don't make a save damaged, since earlier versions counted them. They stay in its count, its dropped attempt and its best.
 - "Not saving" shows for as long as any save can't be read or written, or there's no folder for them. A failed write is tried again at the next change.
 - While one save can't be read or written, the others are still saved.

@@ -65,6 +65,7 @@ A value that doesn't begin with `/`, such as `rel` or an unexpanded `~/.state`, 
 To erase just puzzle 12, quit and remove the file `puzzle-12` there.
 
 A damaged save is kept under a name such as `puzzle-12.damaged-1`, and its puzzle starts afresh.
+The game says so when it sets one aside, and waits to do that until the terminal is large enough.
 "Not saving" means that a save can't be read or written, that there's no folder for them, or that
 another copy of the game was running when this one started. You can still play.
 
@@ -104,6 +105,7 @@ another copy of the game was running when this one started. You can still play.
 - Any game that's turned into the bytes of a save and read back is exactly as it was: its pulses, dropped attempt, best and use of help. Getting those bytes to the disk and back is only tested.
 - Whatever a save holds, every bed that you get is reached from the first by pulses that had grains to lift, on an unsolved bed. Pulses that got nowhere are accepted in a save, since earlier versions counted them.
 - Once a copy of the game has noted that another is running, it never writes or renames a save. That it does note this is only tested.
+- No save is set aside until the game has noted that the terminal is large enough. When it notes that, and that the screen then gives the news, are only tested.
 
 *Hints*
 - On an unsolved bed, a hint offers a finish if, and only if, there's one in three counted pulses or fewer. It aims the leftmost pulse, and then the weakest, that begins a shortest one.

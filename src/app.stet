@@ -16,7 +16,6 @@ pub type Notice =
   | started_over
   | hint(Hint)
   | new_best
-  | save_set_aside
 
 // Whose pulses a replay shows.
 pub type Source = played | hidden | best
@@ -37,6 +36,8 @@ pub type App {
   pub readonly aim: Pulse,
   // The answer to the player's last key, if it needed one.
   pub readonly notice: Notice? = :welcome,
+  // True from when a damaged save is set aside until the player has had the chance to read of it.
+  pub readonly has_damage_news: Bool = false,
   pub readonly is_saving: Bool = true,
   // The other puzzles that have been opened, as they were left.
   shelved: Map<Level, Frozen<Game>> = Map(),
@@ -63,6 +64,11 @@ pub type App {
 
   // A warning of a circle never outlasts the bed and the count that it's true of.
   claim if @notice is some(:circled(undos)) { undos > 0 and undos == @game.played.circle_size() }
+
+  // No action or other message takes away the news of a damaged save.
+  claim every method except [dismiss] {
+    if old @has_damage_news { @has_damage_news }
+  }
 
   // Whatever the player does, the puzzles that they aren't playing stay as they were left.
   claim every method except [change_puzzle, open_puzzle, take_up] {
@@ -141,6 +147,7 @@ pub fn App.dismiss(edit self) {
   claim @game == old @game
 
   if @mode is :aiming { @notice = none }
+  if @mode is :aiming | :replaying(_, _) { @has_damage_news = false }
   if @mode is :settling(_) { @mode = :aiming }
 }
 
@@ -162,7 +169,8 @@ pub fn App.report_saving(edit self, is_saving: Bool) {
 pub fn App.report_damage(edit self) {
   claim @game == old @game
 
-  @notice = :save_set_aside
+  @has_damage_news = true
+  if @notice == :welcome { @notice = none }
 }
 
 // How long each shot stays on the screen, or none if nothing is moving.
@@ -266,7 +274,7 @@ pub fn App.fire(edit self) {
       and @game.bed() == (old @game).bed().after(old @aim)
       and @mode is :settling(replay)
       and replay.index == (old @game).played.pulses.size
-      and (@notice == old @notice or @notice is none | some(:new_best | :circled(_)))
+      and @notice is none | some(:new_best | :circled(_))
       and (@notice is some(:circled(_))) == (old @game).played.beds.has(@game.bed())
   }
 
@@ -277,14 +285,8 @@ pub fn App.fire(edit self) {
   }
 
   undos = @game.played.circle_size()
-  if undos > 0 {
-    @notice = :circled(undos)
-  } else if earlier is not none and @game.best != earlier {
-    @notice = :new_best
-  } else if @notice is some(:circled(_)) {
-    @notice = none
-  }
-
+  is_new_best = earlier is not none and @game.best != earlier
+  @notice = if undos > 0 { :circled(undos) } else if is_new_best { :new_best } else { none }
   @mode = :settling(Replay.of_last(@game.played))
 }
 

@@ -34,7 +34,7 @@ fn run_on_screen(puzzle: Level?) -> ui.Ending {
       (app, disk) = saves.start(puzzle)
       var state = State { app, saves: disk }
       ui.run(edit state, keys_only, (edit draft, edit provider) => with ui.View = edit provider {
-        view.show(edit draft.app)
+        view.show(edit draft.app, (edit shown) => draft.saves.note_screen(edit shown))
 
         // So a key's change is on disk before it's drawn, and before the next key is read.
         draft.saves.keep(edit draft.app)

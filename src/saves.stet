@@ -31,6 +31,9 @@ pub type Saves {
   pending: Set<Level> = Set(),
   // What's been written as the open puzzle.
   marked: Level? = none,
+  // True once the terminal has had room for the game. Until then a damaged file stays where it is,
+  // so that a later run finds it if this one never gets to tell the player.
+  has_screen: Bool = false,
 }
 
 const marker_name = "open"
@@ -123,6 +126,14 @@ pub fn Saves.keep(edit self, edit app: App) {
   app.report_saving(@catch_up(edit app) catch _ { false })
 }
 
+// The first time that the game is about to be drawn, sets aside the damaged files that had to wait.
+pub fn Saves.note_screen(edit self, edit app: App) {
+  if @has_screen { return }
+  @has_screen = true
+  @seen = none
+  @keep(edit app)
+}
+
 // Returns true if everything is saved. One file that fails doesn't hold up the others.
 fn Saves.catch_up(edit self, edit app: App) -> Bool {
   // Only the copy that holds the lock changes a save.
@@ -135,6 +146,9 @@ fn Saves.catch_up(edit self, edit app: App) -> Bool {
       and succeeds
       and not result
   }
+
+  // No save is set aside before there's a screen to say so.
+  claim if not old @has_screen { io.rename_new never called }
 
   folder = @folder else return false
   if not @hold_folder() { return false }
@@ -159,7 +173,7 @@ fn Saves.save_puzzle(edit self, edit app: App, folder: Path, level: Level) {
       if not (@may_replace(level, held) or held == app.progress_at(level)) { fail NotLoaded {} }
       before = held
     } else {
-      set_aside(edit app, folder, name)
+      @set_aside(edit app, folder, name)
     }
   }
 
@@ -182,16 +196,20 @@ fn Saves.mark_open(edit self, edit app: App, folder: Path) {
   @marked = none
   if read_file(folder, marker_name) is some(contents)
       and save_format.decode_open(contents) is none {
-    set_aside(edit app, folder, marker_name)
+    @set_aside(edit app, folder, marker_name)
   }
 
   io.save("{folder}/{marker_name}", save_format.encode_open(app.level))
   @marked = app.level
 }
 
+// The file is damaged, and the player can't be told yet.
+type NoScreen {}
+
 // Gives a damaged file the first free name. There could be a thousand, so it doesn't wait for the
 // disk: if the power fails first, the file is just found again.
-fn set_aside(edit app: App, folder: Path, name: Str) {
+fn Saves.set_aside(self, edit app: App, folder: Path, name: Str) {
+  if not @has_screen { fail NoScreen {} }
   var number = 1
   loop {
     io.rename_new(

@@ -385,6 +385,15 @@ test "no runs in a small terminal cost the news of any damage" (damage: Damage, 
   })
 }
 
+test "the puzzle that's named is noted as open, even in a small terminal" with scenarios {
+  on_machine(scene: () => {
+    write_file("/state/sand/puzzle-7", "sand")
+    var window = Window.too_small("7")
+    expect window.reopen().contains("Puzzle 7:")
+    window.quit()
+  })
+}
+
 test "damage that any key finds is announced at once, beside that key's own news" with scenarios {
   (key, news) = each(
     (" ", "Pulses 3 "),

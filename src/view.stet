@@ -18,7 +18,8 @@ const warning = Style { color: :red, bold: true }
 const screen_columns = 80
 const screen_rows = 24
 
-pub fn show(edit app: App) {
+// Calls `before_drawing` only if the terminal has room for the game.
+pub fn show(edit app: App, before_drawing: fn(edit App)) {
   ui.with_size((columns, rows) => {
     // The game waits until it can be seen, so its keys and its timer are left out too.
     if columns < screen_columns or rows < screen_rows {
@@ -27,6 +28,7 @@ pub fn show(edit app: App) {
       )
     }
 
+    before_drawing(edit app)
     margins = (Size((columns - screen_columns) / 2 + 1), Size((rows - screen_rows) / 2))
     ui.column(padding: margins, () => show_game(edit app))
   })
@@ -72,15 +74,19 @@ fn play_screen(app: App) {
     if not game.is_solved() { paint.aim(edit frame, game.bed(), app.aim) }
   })
 
+  // A second message takes the middle line.
+  has_room = app.notice is none or not app.has_damage_news
   ui.column(height: :fixed(3), () => {
     if game.is_solved() {
-      solved_lines(game)
+      stars_line(game)
+      if has_room { ui.label("Press n for the next puzzle.", align: :center) }
     } else {
       strength_line(app.aim)
-      forecast_line(game.bed(), app.aim)
+      if has_room { forecast_line(game.bed(), app.aim) }
     }
 
     if app.notice is some(notice) { ui.label(notice_text(notice), style: gold, align: :center) }
+    damage_line(app)
   })
 
   play_key_lines()
@@ -89,7 +95,11 @@ fn play_screen(app: App) {
 fn settling_screen(app: App, replay: Replay) {
   heading(app, score(app.game))
   moving_board(app, replay)
-  ui.column(height: :fixed(3), () => strength_line(replay.pulse()))
+  ui.column(height: :fixed(3), () => {
+    strength_line(replay.pulse())
+    damage_line(app)
+  })
+
   play_key_lines()
 }
 
@@ -150,6 +160,7 @@ fn replay_screen(app: App, replay: Replay, source: Source) {
   ui.column(height: :fixed(3), () => {
     strength_line(replay.pulse())
     ui.label(caption(replay.shot().phase), style: gold, align: :center)
+    damage_line(app)
   })
 
   key_line([
@@ -245,11 +256,16 @@ fn forecast_line(bed: Bed, pulse: Pulse) {
   ui.styled_text(runs, wraps: false, align: :center)
 }
 
-fn solved_lines(game: Game) {
+fn stars_line(game: Game) {
   stars = "★ ".repeat(game.stars()) + "☆ ".repeat(max_stars - game.stars())
   count = game.played.pulses.size.with_noun("pulse", "pulses")
   ui.label("{stars} Solved in {count}!", style: gold, align: :center)
-  ui.label("Press n for the next puzzle.", align: :center)
+}
+
+fn damage_line(app: App) {
+  if app.has_damage_news {
+    ui.label("A damaged save was set aside.", style: gold, align: :center)
+  }
 }
 
 fn notice_text(notice: Notice) -> Text {
@@ -264,7 +280,6 @@ fn notice_text(notice: Notice) -> Text {
     :nothing_to_replay => "There's no pulse to replay yet."
     :no_best_to_replay => "You haven't solved this one yet."
     :new_best => "New best!"
-    :save_set_aside => "A damaged save was set aside."
     :started_over => "Started over. Press u to get your pulses back."
     :hint(:finish(finish)) =>
       "You can finish in {finish.count.with_noun("pulse", "pulses")}. Press Space to send this one."

@@ -37,7 +37,9 @@ fn Player.press(edit self, keys: Str) -> Text { @look_after(keys).text() }
 
 fn Player.look_after(edit self, keys: Str) -> Frame {
   @session.send_keys(keys, uses_alt: false)
-  @session.render((edit provider) => with ui.View = edit provider { show(edit @app) })
+  @session.render((edit provider) => with ui.View = edit provider {
+    show(edit @app, (edit _app) => {})
+  })
 }
 
 // Returns the text on the screen once nothing is moving.
