@@ -592,6 +592,18 @@ test "a new best is still announced if its pulse is skipped, but not once it's l
   expect not player.press(escape).contains("New best!")
 }
 
+test "a new best is announced even if the key that skips its pulse is refused" {
+  var player = Player()
+  player.send("2/1 2/4")
+  _ = player.press("x")
+  player.send("2/4")
+  key = each(" ", "\r", "h")
+  screen = player.press(key)
+  expect message_on(screen) == "New best!" and screen.contains("Best 1\n")
+  expect message_on(player.press(key))
+    == "The spring is at rest. To play this one again, press u or x."
+}
+
 test "a tie keeps the earlier best, and so do undo and starting over" {
   var player = Player(6)
   player.send("3/3 2/4 2/2")
