@@ -65,6 +65,14 @@ pub type App {
   // A warning of a circle never outlasts the bed and the count that it's true of.
   claim if @notice is some(:circled(undos)) { undos > 0 and undos == @game.played.circle_size() }
 
+  // A new best is announced only on its solution, and no action that stays there takes that away.
+  claim if @notice == :new_best { @game.best is some(best) and best.trail == @game.played }
+  claim every method except [dismiss] {
+    if old @notice == :new_best and @level == old @level and @game.played == old @game.played {
+      @notice == :new_best
+    }
+  }
+
   // No action or other message takes away the news of a damaged save.
   claim every method except [dismiss] {
     if old @has_damage_news { @has_damage_news }
@@ -145,6 +153,7 @@ fn first_aim(game: Game) -> Pulse { Pulse { vent: game.bed().width() / 2, streng
 // shows only while they're aiming, so one that they haven't yet had the chance to read stays.
 pub fn App.dismiss(edit self) {
   claim @game == old @game
+  claim (old @mode) is :aiming or @notice == old @notice
 
   if @mode is :aiming { @notice = none }
   if @mode is :aiming | :replaying(_, _) { @has_damage_news = false }
