@@ -52,7 +52,7 @@ None.
 - Beds are the same if every column has the same colors in the same order. This attempt's beds are the first one and those after each pulse in my count, and not those that I've undone or left by starting over.
 - A refusal shows no moving grains, keeps my aim and any dropped attempt, and isn't help.
 - With no pulses played, x does nothing. Like any key, it clears the last message.
-- A key pressed while a pulse is settling skips to the end, and then does what it usually does. "New best!" then still shows, unless that key leaves the solution.
+- A key pressed while a pulse is settling skips to the end, and then does what it usually does. "New best!" then still shows, unless that key leaves the solution. It takes the place of the refusal that Space, Enter or h would get, and waits while a replay, the rules or the list is open.
 - In a replay, ↑ and ↓ play the earlier or later pulse from its start. If there's none, they change nothing, whether it's paused or playing.
 - While the terminal is too small, the game waits: nothing moves, and the only key that works is q.
 - Opening a puzzle, or coming back to one, aims at its middle vent with a strength of 1. Leaving the list by Esc keeps the aim.

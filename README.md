@@ -99,6 +99,7 @@ another copy of the game was running when this one started. You can still play.
 *Bests*
 - An opened puzzle's best is a run of pulses that you could have sent from its first bed, in this version or an earlier one, and that solves it. While the game runs, nothing that you do in it removes that best or makes it longer.
 - A solution becomes the best unless an earlier one was as short. It's marked "with help" if, and only if, help had been recorded on that puzzle by then.
+- Once a pulse has earned "New best!", skipping that pulse keeps the message, as does any action that stays on the solution.
 - A hint that's given, or opening the hidden pulses, is recorded as help. A refused hint isn't. Nor is ordinary play, such as sending a counted pulse, but that's only tested.
 
 *Saves*
@@ -133,7 +134,7 @@ They assume that there's enough memory, and enough stack for a search that goes 
 **Only tested:**
 - That each change reaches the disk before it's shown, and that a kill loses at most the last key's. The program is run on a simulated machine, with kills, power cuts, and full or failing disks.
 - That a damaged save is set aside, that one which couldn't be read isn't overwritten, that a second copy finds the lock, and when "Not saving" shows.
-- What the list shows, including its titles, pars and totals, and when "New best!" is said.
+- What the list shows, including its titles, pars and totals, and which pulses earn "New best!".
 - That starting and paging through the list are quick with 1,000 puzzles played.
 - Which action each key calls. Generated moves are typed, and the screen is compared with a plain model of the game.
 - All that's drawn. Tests read the grains back from the screen by face and color, and check every screen of a replay, with its caption and the goal's ticks, against a plain telling of the pulse.

@@ -277,7 +277,8 @@ pub fn App.aim_at(edit self, vent: Int, strength: Int) {
 
 pub fn App.fire(edit self) {
   claim if (old @game).puzzle.refusal(old @game.played, old @aim) is some(refusal) {
-    identical(self, App { ..old self, notice: :refused(refusal) })
+    identical(self, App { ..old self, notice: @notice })
+      and (old @notice == :new_best or @notice == :refused(refusal))
   } else {
     @game.played.pulses == old @game.played.pulses + [old @aim]
       and @game.bed() == (old @game).bed().after(old @aim)
@@ -288,15 +289,17 @@ pub fn App.fire(edit self) {
   }
 
   earlier = @game.best
-  @game.fire(@aim) catch refusal {
-    @notice = :refused(refusal)
-    return
-  }
+  @game.fire(@aim) catch refusal { return @refuse(refusal) }
 
   undos = @game.played.circle_size()
   is_new_best = earlier is not none and @game.best != earlier
   @notice = if undos > 0 { :circled(undos) } else if is_new_best { :new_best } else { none }
   @mode = :settling(Replay.of_last(@game.played))
+}
+
+// "New best!" is still here only if this key skipped its pulse, so the player has yet to read it.
+fn App.refuse(edit self, refusal: Refusal) {
+  if @notice != :new_best { @notice = :refused(refusal) }
 }
 
 pub fn App.undo(edit self) {
@@ -402,10 +405,7 @@ pub fn App.give_hint(edit self) {
     @notice == :hint(@game.hint()) and @aim == (@game.hint().pulse() else old @aim)
   }
 
-  if @game.is_solved() {
-    @notice = :refused(:solved)
-    return
-  }
+  if @game.is_solved() { return @refuse(:solved) }
 
   @game.note_help()
   hint = @game.hint()
@@ -448,8 +448,8 @@ pub fn App.open_puzzle(edit self, level: Level) {
   @shelved[@level] = Frozen.of(@game)
   saved = @unopened.swap_remove(level)?.value
   @game = if @shelved.swap_remove(level) is some(left) { left } else { reopen(level, saved) }
+  if level != @level { @notice = none }
   @level = level
   @mode = :aiming
   @aim = first_aim(@game)
-  @notice = none
 }

@@ -508,6 +508,7 @@ test "a key that skips a circle shows the warning, if it's still true and there'
     ("z", that_counts(3)),
     ("r\x1b", that_counts(3)),
     ("?\x1b", that_counts(3)),
+    ("l\r", that_counts(3)),
     ("22", ""),
     ("u", ""),
     ("n", ""),
@@ -602,6 +603,16 @@ test "a new best is announced even if the key that skips its pulse is refused" {
   expect message_on(screen) == "New best!" and screen.contains("Best 1\n")
   expect message_on(player.press(key))
     == "The spring is at rest. To play this one again, press u or x."
+}
+
+test "a new best waits while the player looks at something else" {
+  var player = Player()
+  player.send("2/1 2/4")
+  _ = player.press("x")
+  player.send("2/4")
+  keys = each("r", "b", "s", "?", "l") + each(escape, "\r")
+  expect message_on(player.press(keys)) == "New best!"
+  expect message_on(player.press(keys)) == ""
 }
 
 test "a tie keeps the earlier best, and so do undo and starting over" {
