@@ -35,16 +35,16 @@ None.
 - A column holds ten grains. A grain that spills against a full column or a bank slides back to the vent's column, and has still used its turn.
 - A picture is matched by color, and not just by weight.
 - Every third puzzle has garnets, from one to three of them. All have to be on top of their columns at once.
-- Puzzles grow to seven columns, and to a par of eight for pictures and five for garnets. None is locked.
+- Puzzles grow to seven columns, and to a par of eight for pictures and five for garnets. None is locked. Puzzles may repeat, or share a solution.
 - Par is the number of hidden pulses, even where some of them go round in a circle, as in puzzle 43.
 - There's no limit on pulses. Par or better earns three stars, up to two over earns two, and any other solution one.
 - A hint never aims a pulse that would be refused, and its finishes use only pulses that would be counted. If the next hidden pulse would be refused, it says how many to undo to get to the bed that this would make, even straight after another hint to undo.
-- If several pulses begin a shortest finish, a hint takes the leftmost vent, and then the lowest strength.
+- If several pulses begin a shortest finish, a hint takes the leftmost vent, and then the lowest strength. It doesn't weigh undoing against a finish.
 - Undo, hints and watching the hidden pulses cost no stars.
 - A puzzle's best is my solution with the fewest pulses, and a tie keeps the earlier one. Undo and starting over never remove it.
 - A pulse that beats an earlier best says "New best!". A first solution doesn't.
 - A best is marked "with help" if I'd had a hint or opened the hidden pulses on that puzzle before I set it. A refused hint isn't help.
-- The list opens with the open puzzle selected, in pages of 15. ↑ and ↓ move by one, and ← and → by 15, or as far as the first or last puzzle.
+- The list opens with the open puzzle selected, in pages of 15. ↑ and ↓ move by one, and ← and → by 15, or as far as the first or last puzzle. Once Enter has opened a puzzle, another Enter sends a pulse.
 - A row says "under par" if its best beats par, and "in progress" if it has pulses and its bed is unsolved. The totals count every best, on any page.
 - A pulse is refused, and isn't counted, if the puzzle is solved, its column is empty, it would leave the bed as it is, or it would make an earlier bed of this attempt. The first of these that applies gives the message, and the last says the fewest undos that get to that bed.
 - The next hidden pulse is always counted while my attempt is exactly the hidden pulses before it. If it makes a bed that this attempt has had, it says "That counts, but you've had this bed. Undo 3 to have it in fewer pulses." The number goes back to the first time. The warning isn't help.
@@ -62,10 +62,10 @@ None.
 - A damaged save stays where it is until the terminal is large enough, in that run or a later one. The first such screen says "A damaged save was set aside." One that was forged along with its checksum also waits for its puzzle to be open.
 - Damage that's found during play is announced at once, even while grains move or in a replay. If there's another message too, both show, in place of the forecast or "Press n for the next puzzle."
 - Pulses that got nowhere don't make a save damaged, since earlier versions counted them. They stay in its count, its dropped attempt and its best.
-- "Not saving" shows for as long as any save can't be read or written, or there's no folder for them. A failed write is tried again at the next change.
+- "Not saving" shows for as long as any save can't be read or written, or there's no folder for them. A failed write is tried again at the next change, and not on quitting. A save needn't work as a link.
 - While one save can't be read or written, the others are still saved.
 - If a save couldn't be read and its puzzle is opened without it, that puzzle isn't saved until the game is started again. One that can be read before then is loaded at the next change. The note of which puzzle is open is replaced only once it can be read.
-- A folder of saves that's removed during a game is made again at the next change, with all my progress.
-- A second copy loads my saves, but writes nothing and shows "Not saving" until it ends. It leaves a damaged save where it is, and doesn't mention it.
+- A folder of saves that's removed during a game is made again at the next change, with all my progress. Files that are deleted from it during play aren't restored.
+- A second copy loads my saves, but writes nothing and shows "Not saving" until it ends. It leaves a damaged save where it is, and doesn't mention it. Help that's taken there isn't recorded.
 - A HOME that doesn't begin with `/` counts as unset, just as such an XDG_STATE_HOME does. Saves that an earlier version made under either are neither read nor changed.
 - If 200 tries made no puzzle for a number, it would get puzzle 2, or puzzle 3 in place of one with garnets, though the list would give the title and par that were meant. No such number is known.
