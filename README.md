@@ -99,7 +99,7 @@ another copy of the game was running when this one started. You can still play.
 *Bests*
 - An opened puzzle's best is a run of pulses that you could have sent from its first bed, in this version or an earlier one, and that solves it. While the game runs, nothing that you do in it removes that best or makes it longer.
 - A solution becomes the best unless an earlier one was as short. It's marked "with help" if, and only if, help had been recorded on that puzzle by then.
-- Once a pulse has earned "New best!", skipping that pulse keeps the message, as does any action that stays on the solution.
+- Once a pulse has earned "New best!", the message outlasts skipping that pulse, and whatever that key goes on to do, unless it leaves the solution.
 - A hint that's given, or opening the hidden pulses, is recorded as help. A refused hint isn't. Nor is ordinary play, such as sending a counted pulse, but that's only tested.
 
 *Saves*
