@@ -1,5 +1,6 @@
 import ./levels { puzzle_at }
 import ./puzzle { Refusal }
+import ./samples { EarlyLevel, levels_with_circles }
 import ./sketch { bed_of }
 
 const uncover = Pulse { vent: 0, strength: 1 }
@@ -36,11 +37,8 @@ test "a restart takes back every pulse" {
 }
 
 test "hidden pulses that go round in a circle still win" {
-  expect hidden_pulses_win(puzzle_at(each(43, 97, 124, 152, 286, 289, 394, 395, 436, 638)))
+  expect hidden_pulses_win(puzzle_at(each(levels_with_circles)))
 }
-
-// These cover every pattern and every recipe.
-type EarlyLevel = Int where 1 <= it <= 15
 
 test "hints lead to the goal after any pulses" (level: EarlyLevel, pulses: List<Pulse>) {
   var game = Game(puzzle_at(level))

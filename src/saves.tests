@@ -5,12 +5,11 @@ import ./levels { puzzle_at }
 import ./main
 import ./progress { Solution }
 import ./pulse { Pulse }
+import ./screen_text { rows_on }
 import ./sight { aimed, spring_on }
+import ./typing { down, escape, keys_to_send_all, right, up }
 
-const up = "\x1b[A"
-const down = "\x1b[B"
-const right = "\x1b[C"
-const escape = "\x1b"
+const set_aside_notice = "A damaged save was set aside."
 
 fn on_machine(variables: [Str] = ["XDG_STATE_HOME=/state"], scene: fn()) {
   scenarios.run(
@@ -28,6 +27,14 @@ fn Window.new(arguments: Str = "") -> Window {
   Window { process: start_command(arguments, has_terminal: true) }
 }
 
+fn Window.too_small(arguments: Str = "", columns: Int = 80, rows: Int = 23) -> Window {
+  var window = Window(arguments)
+  window.process.resize(columns, rows)
+  expect window.press("").contains("Enlarge")
+  expect not window.process.terminal_output().contains("Puzzle")
+  window
+}
+
 fn Window.look(edit self) -> Frame {
   wait(100ms)
   output = @process.terminal_output()
@@ -42,19 +49,8 @@ fn Window.press(edit self, keys: Str) -> Text {
   @look().text()
 }
 
-// Takes pulses that are written as in "3/2 7/3", and skips to the end of the last.
-fn keys_to_send(pulses: Str) -> Text {
-  pulses.words()
-      .map(word => {
-        [some(vent), some(strength)] =
-          word.split('/').map(part => part.to_int()) else panic("no pulse")
-        "{vent}" + down.repeat(4) + up.repeat(strength - 1) + " "
-      })
-      .join("")
-    + escape
-}
-
-fn Window.send(edit self, pulses: Str) -> Text { @press(keys_to_send(pulses)) }
+// Esc skips to the end of the last pulse.
+fn Window.send(edit self, pulses: Str) -> Text { @press(keys_to_send_all(pulses) + escape) }
 
 fn Window.quit(edit self) {
   _ = @press("q")
@@ -68,13 +64,21 @@ fn Window.reopen(edit self) -> Text {
   @press("")
 }
 
-// The list's row for this puzzle, with one space between words.
-fn row_on(screen: Str, level: Int) -> Text? {
-  rows = screen.lines().map(line => line.replace(">", "").words().list().join(" "))
-  rows.first_where(row => row.starts_with("{level} "))
+fn files() -> Map<Text, List<u8>> { main_host().edit_disk(disk => copy disk.files) }
+
+fn copies_of(contents: [u8]) -> Int { files().count((_, kept) => kept == contents) }
+
+fn deny(paths: List<Text>) {
+  main_host().edit_disk(disk => { disk.denied = paths })
 }
 
-fn files() -> Map<Text, List<u8>> { main_host().edit_disk(disk => copy disk.files) }
+// Shortens a screen to a line such as "Puzzle 3: Pulses 1 Best 2".
+fn summary(screen: Str) -> Text {
+  words = screen.words().list()
+  ["Puzzle", "Pulses", "Best"]
+    .filter_map(word => "{word} {words[(try words.find(word)) + 1]}")
+    .join(" ")
+}
 
 test "a game that's killed comes back as it was" with scenarios {
   on_machine(scene: () => {
@@ -97,8 +101,8 @@ test "a game that's killed comes back as it was" with scenarios {
     expect solved.contains("Best 4\n") and not solved.contains("New best!")
     list = window.press("l")
     expect list.contains("Solved 1   Stars 3")
-    expect row_on(list, 16) is not none and row_on(list, 30) is not none
-    expect row_on(list, 17) == "17 Water Lily par 7 ★★★ 4, under par"
+    expect rows_on(list)[0].starts_with("16 ") and rows_on(list)[14].starts_with("30 ")
+    expect rows_on(list)[1] == "> 17 Water Lily par 7 ★★★ 4, under par"
     window.quit()
   })
 }
@@ -115,7 +119,7 @@ test "a best and a dropped attempt outlast quitting" with scenarios {
     expect window.press("b").contains("Best pulse 1 of 2")
     expect window.press("{escape}u").contains("Solved in 2 pulses!")
     expect window.press("u").contains("Pulses 1 ")
-    expect row_on(window.press("l"), 2) == "2 Shoreline par 2 ★★★ 2, in progress"
+    expect rows_on(window.press("l"))[1] == "> 2 Shoreline par 2 ★★★ 2, in progress"
     window.quit()
   })
 }
@@ -142,7 +146,7 @@ test "help is remembered" with scenarios {
     expect window.reopen().contains("Best 3\n")
     expect window.send("4/1 4/1").contains("Best 2 with help")
     expect window.reopen().contains("Best 2 with help")
-    expect row_on(window.press("l"), 3) == "3 Lone Garnet par 2 ★★★ 2 with help"
+    expect rows_on(window.press("l"))[2] == "> 3 Lone Garnet par 2 ★★★ 2 with help"
     window.quit()
   })
 }
@@ -246,10 +250,6 @@ test "a failed write is tried again at the next change, even on another puzzle" 
   })
 }
 
-const set_aside_notice = "A damaged save was set aside."
-
-fn copies_of(contents: [u8]) -> Int { files().count((_, kept) => kept == contents) }
-
 test "damaged saves are set aside, and never over earlier ones" with scenarios {
   on_machine(scene: () => {
     var window = Window("2")
@@ -309,14 +309,6 @@ test "a save that no player could have made is set aside, whatever its checksum"
     expect window.reopen().contains("Pulses 1 ") and copies_of(forged) == 1
     window.quit()
   })
-}
-
-fn Window.too_small(arguments: Str = "", columns: Int = 80, rows: Int = 23) -> Window {
-  var window = Window(arguments)
-  window.process.resize(columns, rows)
-  expect window.press("").contains("Enlarge")
-  expect not window.process.terminal_output().contains("Puzzle")
-  window
 }
 
 test "a damaged save is announced on the first screen that's large enough" with scenarios {
@@ -474,7 +466,7 @@ test "of copies that start together, exactly one saves" with scenarios {
       windows = List.filled_by(3, _ => Window("2"))
       wait(10s)
       for at, window in windows {
-        window.process.type_text(keys_to_send("4/1 ".repeat(at + 1)))
+        window.process.type_text(keys_to_send_all("4/1 ".repeat(at + 1)) + escape)
       }
 
       wait(10s)
@@ -490,10 +482,6 @@ test "of copies that start together, exactly one saves" with scenarios {
     expect again.press("").contains("Pulses {saving[0] + 1} ")
     again.quit()
   })
-}
-
-fn deny(paths: List<Text>) {
-  main_host().edit_disk(disk => { disk.denied = paths })
 }
 
 test "a save that couldn't be read is never overwritten, even once it can be" with scenarios {
@@ -583,13 +571,6 @@ const changes: List<(Text, Text)> = [
   ("n", "Puzzle 4: Pulses 0"),
 ]
 
-fn summary(screen: Str) -> Text {
-  words = screen.words().list()
-  ["Puzzle", "Pulses", "Best"]
-    .filter_map(word => "{word} {words[(try words.find(word)) + 1]}")
-    .join(" ")
-}
-
 test "a kill, a power cut or a failing disk costs at most what wasn't shown as saved"
     with scenarios {
   on_machine(scene: () => {
@@ -620,7 +601,7 @@ test "a kill, a power cut or a failing disk costs at most what wasn't shown as s
 test "keys that are typed ahead of q are all saved" with scenarios {
   on_machine(scene: () => {
     var window = Window("2")
-    _ = window.press(keys_to_send("4/3 2/5") + "n4 q")
+    _ = window.press(keys_to_send_all("4/3 2/5") + "{escape}n4 q")
     expect window.process.wait_for_exit(1s) == 0
     window = Window()
     expect summary(window.press("")) == "Puzzle 3: Pulses 1"

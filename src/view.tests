@@ -5,14 +5,11 @@ import ./grain { Grain }
 import ./levels { puzzle_at }
 import ./progress { Progress, Solution }
 import ./puzzle { Goal }
+import ./samples { EarlyLevel, levels_with_circles }
+import ./screen_text { message_on, rows_on }
 import ./sight { aimed, invisible_on, moving, palettes, picture_on, shown_in, spring_on, still }
 import ./sketch { bed_of }
-
-const up = "\x1b[A"
-const down = "\x1b[B"
-const right = "\x1b[C"
-const left = "\x1b[D"
-const escape = "\x1b"
+import ./typing { down, escape, keys_to_aim, keys_to_send, left, pulses_of, right, up }
 
 type Player { app: App, session: ui.Session }
 
@@ -238,12 +235,8 @@ test "pulses that bring the bed back to where it was needn't be undone" {
   expect player.press("h").contains("That's the next hidden pulse.")
 }
 
-// Sends pulses that are written as in "3/2 7/3": the vent as on the screen, and then the strength.
 fn Player.send(edit self, pulses: Str) {
-  for word in pulses.words() {
-    [some(vent), some(strength)] = word.split('/').map(part => part.to_int()) else panic("no pulse")
-    _ = @press(keys_to_send(Pulse { vent: vent - 1, strength }))
-  }
+  for pulse in pulses_of(pulses) { _ = @press(keys_to_send(pulse)) }
 }
 
 test "a hint sees a win that's off the hidden pulses' trail" {
@@ -373,10 +366,10 @@ test "a counted pulse ends the chance to get an attempt back, and a refused one 
 
 // Checks that sending the pulse shows the message, and does nothing else.
 fn Player.expect_refusal(edit self, vent: Int, strength: Int, message: Str) {
-  aiming = @press(keys_to_send(Pulse { vent: vent - 1, strength }).trim_end())
+  aiming = @press(keys_to_aim(Pulse { vent: vent - 1, strength }))
   before = copy @app
   screen = @press(" ")
-  expect screen.lines()[21].trim() == message and screen.lines()[..21] == aiming.lines()[..21]
+  expect message_on(screen) == message and screen.lines()[..21] == aiming.lines()[..21]
   expect @app.pace() is none
   expect @press(escape) == aiming and @app == before
 }
@@ -453,8 +446,6 @@ fn that_counts(undos: Int) -> Text {
   "That counts, but you've had this bed. Undo {undos} to have it in fewer pulses."
 }
 
-fn message_on(screen: Str) -> Text { screen.lines()[21].trim() }
-
 // Sends each pulse, and returns what's said once its grains have settled.
 fn Player.messages_after(edit self, pulses: Str) -> List<Text> {
   pulses.words().map(pulse => {
@@ -491,7 +482,7 @@ test "hidden pulses still earn three stars after a warning" {
 }
 
 test "a warning says what the story's beds call for" {
-  var player = Player(each(43, 97, 124, 152, 286, 289, 394, 395, 436, 638))
+  var player = Player(each(levels_with_circles))
   var beds: List<List<List<Grain>>> = [player.app.game.bed().columns]
   for pulse in copy player.app.game.puzzle.hidden.pulses {
     (_, after) = story(beds[beds.size - 1], pulse)
@@ -654,11 +645,6 @@ test "help on one puzzle doesn't mark another" {
   _ = player.press("hn")
   player.send("4/1 4/1")
   expect player.watch().contains("Best 2\n")
-}
-
-// The rows of the list, with one space between words.
-fn rows_on(screen: Str) -> List<Text> {
-  screen.lines().filter(line => line.contains(" par ")).map(line => line.words().list().join(" "))
 }
 
 fn selected_on(screen: Str) -> Int? {
@@ -984,13 +970,6 @@ test "a replay of the hidden pulses draws and says what they do" {
   _ = player.press("s")
   player.expect_replay("Hidden", copy player.app.game.puzzle.hidden.pulses)
 }
-
-fn keys_to_send(pulse: Pulse) -> Text {
-  "{pulse.vent + 1}" + down.repeat(max_strength) + up.repeat(pulse.strength - 1) + " "
-}
-
-// These have every pattern and every recipe.
-type EarlyLevel = Int where 1 <= it <= 15
 
 test "so does a replay of the player's" (level: EarlyLevel, drawn: [Pulse; 2]) {
   var player = Player(level)
