@@ -143,3 +143,11 @@ pub fn picture_on(frame: Frame) -> List<List<Grain?>> {
     List.filled_by((right - left) / 3, column => face_at(row, left + 2 + 3 * column, swatches))
   })
 }
+
+// Returns what the goal says beside each of its bands or garnets, from the top down.
+pub fn ticks_on(frame: Frame) -> List<Text> {
+  frame.text().lines().filter_map(line => {
+    if line.contains("│") { return "{(try line.split_text("│").last()).trim()}" }
+    "{(try line.cut_text("◆◆◆ Vent ").1).trim()}"
+  })
+}

@@ -1,53 +1,18 @@
-// A Session runs the view with no terminal.
 import ./film { Shot }
 import ./game { hints_keep_promise, hints_win }
 import ./grain { Grain }
 import ./levels { puzzle_at }
+import ./player { Player }
 import ./progress { Progress, Solution }
 import ./puzzle { Goal }
 import ./samples { EarlyLevel, levels_with_circles }
 import ./screen_text { message_on, rows_on }
-import ./sight { aimed, invisible_on, moving, palettes, picture_on, shown_in, spring_on, still }
+import ./sight {
+  aimed, invisible_on, moving, palettes, picture_on, shown_in, spring_on, still, ticks_on,
+}
 import ./sketch { bed_of }
-import ./typing { down, escape, keys_to_aim, keys_to_send, left, pulses_of, right, up }
-
-type Player { app: App, session: ui.Session }
-
-fn Player.new(level: Int = 1) -> Player {
-  Player { app: App(level), session: ui.Session((80, 24)) }
-}
-
-// Starts from a save of these pulses, which an earlier version may have counted.
-fn Player.with_played(level: Level, played: [Pulse]) -> Player {
-  saved = Map.of_pairs([(level, Frozen.of(Progress { played }))])
-  Player { app: App(level, saved), session: ui.Session((80, 24)) }
-}
-
-// Starts again from nothing but the progress on each puzzle.
-fn Player.reopen(edit self) {
-  saved = Map.of(@app.known_levels(), level => (level, Frozen.of(@app.progress_at(level))))
-  self = Player { app: App(@app.level, saved), session: ui.Session((80, 24)) }
-}
-
-// Returns the text on the screen after these keys are typed.
-fn Player.press(edit self, keys: Str) -> Text { @look_after(keys).text() }
-
-fn Player.look_after(edit self, keys: Str) -> Frame {
-  @session.send_keys(keys, uses_alt: false)
-  @session.render((edit provider) => with ui.View = edit provider {
-    show(edit @app, (edit _app) => {})
-  })
-}
-
-// Returns the text on the screen once nothing is moving.
-fn Player.watch(edit self) -> Text {
-  while @app.pace() is some(pace) {
-    @session.advance(pace)
-    _ = @press("")
-  }
-
-  @press("")
-}
+import ./story { story, ticks_for }
+import ./typing { down, escape, keys_to_send, left, right, up }
 
 test "arrows and digits aim, and stop at the ends" {
   var player = Player()
@@ -235,10 +200,6 @@ test "pulses that bring the bed back to where it was needn't be undone" {
   expect player.press("h").contains("That's the next hidden pulse.")
 }
 
-fn Player.send(edit self, pulses: Str) {
-  for pulse in pulses_of(pulses) { _ = @press(keys_to_send(pulse)) }
-}
-
 test "a hint sees a win that's off the hidden pulses' trail" {
   var player = Player(17)
   player.send("3/2 7/3 5/5")
@@ -362,16 +323,6 @@ test "a counted pulse ends the chance to get an attempt back, and a refused one 
   for _ in 0..2 {
     expect player.press("u").contains("Pulses 0 ") and player.app.game.bed() == first_bed
   }
-}
-
-// Checks that sending the pulse shows the message, and does nothing else.
-fn Player.expect_refusal(edit self, vent: Int, strength: Int, message: Str) {
-  aiming = @press(keys_to_aim(Pulse { vent: vent - 1, strength }))
-  before = copy @app
-  screen = @press(" ")
-  expect message_on(screen) == message and screen.lines()[..21] == aiming.lines()[..21]
-  expect @app.pace() is none
-  expect @press(escape) == aiming and @app == before
 }
 
 const changes_nothing = "That would change nothing, so it isn't counted."
@@ -750,7 +701,7 @@ test "the fullest rows fit, however long their numbers" {
   best = Solution { pulses: List.filled(count, pulse), had_help: true }
   progress = Frozen.of(Progress { played: [pulse], best, has_had_help: true })
   saved = Map.of_pairs(List.filled_by(15, at => (Level(last - at), progress)))
-  var player = Player { app: App(last + 1, saved), session: ui.Session((80, 24)) }
+  var player = Player(last + 1, saved)
   rows = rows_on(player.press("l{up}"))
   expect rows.size == 15 and rows.all(row => row.ends_with(", in progress"))
 }
@@ -872,99 +823,6 @@ test "q quits on a terminal of any size" (columns: u8, rows: u8) {
   expect player.session.has_quit()
 }
 
-// What a replay ought to say of a pulse, and the bed that this story leaves. It shares no code with
-// the game or the film.
-fn story(columns: [List<Grain>], pulse: Pulse) -> (List<Text>, List<List<Grain>>) {
-  var lines: List<Text> = ["The vent opens."]
-  var bed = copy columns, lifted = List<Grain>(), force = 3 * pulse.strength
-  for grain in columns[pulse.vent] {
-    fate = if force >= grain.weight { "rises" } else { "stays" }
-    lines.push("Force left: {force}. The {grain.name} weighs {grain.weight}, so it {fate}.")
-    if force < grain.weight { break }
-    lifted.push(bed[pulse.vent].remove(0))
-    force -= grain.weight
-  }
-
-  dropping = lifted.sorted_by(grain => -grain.weight)
-  lines.push("The lifted grains rise, and any others sink to the floor.")
-  if dropping != lifted { lines.push("Heavy grains sink past lighter ones.") }
-  if lifted.size > 1 { lines.push("The grains spill sideways.") }
-  for turn, grain in dropping {
-    (column, way) = match turn % 3 {
-      0 => (pulse.vent + 0, "straight down")
-      1 => (pulse.vent - 1, "to the left")
-      else => (pulse.vent + 1, "to the right")
-    }
-
-    if bed.get(column) is some(grains) and grains.size < 10 {
-      lines.push("The {grain.name} drops {way}.")
-      bed[column].push(grain)
-    } else {
-      lines.push("The {grain.name} finds no room there, and slides back.")
-      bed[pulse.vent].push(grain)
-    }
-  }
-
-  lines.push("The bed has settled.")
-  lines.dedup()
-  (lines, bed)
-}
-
-// What the goal ought to show of a bed: for a picture, which bands are ticked, from the top down.
-fn progress(goal: Goal, columns: [List<Grain>]) -> List<Text> {
-  var lines = List<Text>()
-  if goal is :picture(picture) {
-    for height, band in reverse picture.columns[0] {
-      lines.push(if columns.all(column => column.get(height) == band) { "✓" } else { "" })
-    }
-  }
-
-  for vent, column in columns {
-    for height, grain in column {
-      cover = column.size - 1 - height
-      state = if cover == 0 { "on top ✓" } else { "under {cover}" }
-      if grain is :garnet { lines.push("{vent + 1}: {state}") }
-    }
-  }
-
-  lines
-}
-
-fn progress_on(frame: Frame) -> List<Text> {
-  frame.text().lines().filter_map(line => {
-    if line.contains("│") { return "{(try line.split_text("│").last()).trim()}" }
-    "{(try line.cut_text("◆◆◆ Vent ").1).trim()}"
-  })
-}
-
-// Steps through a replay that's at its start, and checks every screen against the story.
-fn Player.expect_replay(edit self, whose: Str, pulses: [Pulse]) {
-  goal = copy @app.game.puzzle.goal
-  var before = copy @app.game.puzzle.hidden.start().columns
-  for index, pulse in pulses {
-    (lines, after) = story(before, pulse)
-    var frame = @look_after(""), told = List<Text>()
-    expect spring_on(frame) == still(before)
-    loop {
-      :replaying(replay, _) = @app.mode else panic("the replay has closed")
-      expect spring_on(frame) == moving(replay.shot())
-      expect frame.text().contains("{whose} pulse {index + 1} of {pulses.size}")
-      expect frame.text().contains("Vent {pulse.vent + 1}   Strength {pulse.strength} ")
-      expect frame.text().contains("[{pulse.vent + 1}]")
-      told.push(frame.text().lines()[20].trim())
-      if told.last() == "The bed has settled." { break }
-      expect progress_on(frame) == progress(goal, before)
-      frame = @look_after(right)
-    }
-
-    told.dedup()
-    expect told == lines
-    expect spring_on(frame) == still(after) and progress_on(frame) == progress(goal, after)
-    _ = @press(right)
-    before = after
-  }
-}
-
 test "a replay of the hidden pulses draws and says what they do" {
   var player = Player(each(1..=6))
   _ = player.press("s")
@@ -989,7 +847,7 @@ test "a pulse is drawn truly as it's sent, and the goal waits for it to settle" 
   _ = player.press("2  ")
   var frame = player.look_after("{up}{up}{up} "), shots = 0
   while player.app.mode is :settling(replay) {
-    expect spring_on(frame) == moving(replay.shot()) and progress_on(frame) == ["", ""]
+    expect spring_on(frame) == moving(replay.shot()) and ticks_on(frame) == ["", ""]
     expect frame.text().contains("Vent 2   Strength 4 ")
     player.session.advance(30ms)
     frame = player.look_after("")
@@ -997,7 +855,7 @@ test "a pulse is drawn truly as it's sent, and the goal waits for it to settle" 
   }
 
   expect shots > 20
-  expect spring_on(frame) == still(bed_of("Sc|Sc|Sc").columns) and progress_on(frame) == ["✓", "✓"]
+  expect spring_on(frame) == still(bed_of("Sc|Sc|Sc").columns) and ticks_on(frame) == ["✓", "✓"]
 }
 
 type Move =
@@ -1087,7 +945,7 @@ fn expect_as_noted(moves: [Move]) {
     expect frame.text().contains("Pulses {beds.size - 1} ")
     expect spring_on(frame)
       == if goal.is_met(Bed(bed)) { still(bed) } else { aimed(bed, player.app.aim) }
-    expect progress_on(frame) == progress(goal, bed)
+    expect ticks_on(frame) == ticks_for(goal, bed)
     if goal is :picture(picture) {
       expect picture_on(frame)
         == List.filled_by(picture.columns[0].size, height => picture.layer(height))
