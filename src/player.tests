@@ -53,6 +53,13 @@ pub fn Player.send(edit self, pulses: Str) {
   for pulse in pulses_of(pulses) { _ = @press(keys_to_send(pulse)) }
 }
 
+// Presses h, checks what it aims and says, and sends that pulse.
+pub fn Player.follow_hint(edit self, vent: Int, strength: Int, words: Str) {
+  screen = @press("h")
+  expect screen.contains("Vent {vent}   Strength {strength}") and screen.contains(words)
+  _ = @press(" ")
+}
+
 // Checks that sending the pulse shows the message, and does nothing else.
 pub fn Player.expect_refusal(edit self, vent: Int, strength: Int, message: Str) {
   aiming = @press(keys_to_aim(Pulse { vent: vent - 1, strength }))

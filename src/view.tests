@@ -1,11 +1,10 @@
 import ./film { Shot }
-import ./game { hints_keep_promise, hints_win }
 import ./grain { Grain }
 import ./levels { puzzle_at }
 import ./player { Player }
 import ./progress { Progress, Solution }
 import ./puzzle { Goal }
-import ./samples { EarlyLevel, levels_with_circles }
+import ./samples { EarlyLevel }
 import ./screen_text { message_on, rows_on }
 import ./sight {
   aimed, invisible_on, moving, palettes, picture_on, shown_in, spring_on, still, ticks_on,
@@ -41,12 +40,6 @@ test "Space sends a pulse, u takes it back, and x takes back all" {
   // The first u brings back the three pulses, and the last has nothing left to take back.
   _ = player.press("uuuuu")
   expect player.app.game == App(1).game
-}
-
-test "a pulse that would lift nothing is explained until the next key" {
-  var player = Player()
-  expect player.press("1 ").contains("isn't counted")
-  expect not player.press("2").contains("isn't counted")
 }
 
 test "solving a puzzle earns stars, once the grains have settled" {
@@ -188,114 +181,6 @@ test "a playing shot gets exactly its time, whatever key led to it" (steps: [(u8
   }
 }
 
-test "with no finish near, a hint aims the next hidden pulse or says how many to undo" {
-  var player = Player(17)
-  expect player.press("2{up}  h").contains("Undo 2 to rejoin")
-  expect player.press("uuh").contains("Vent 7   Strength 1")
-  expect player.press(" h".repeat(6)).contains("The spring is at rest.")
-}
-
-test "pulses that bring the bed back to where it was needn't be undone" {
-  var player = Player.with_played(17, List.filled(2, Pulse { vent: 2, strength: 1 }))
-  expect player.press("h").contains("That's the next hidden pulse.")
-}
-
-test "a hint sees a win that's off the hidden pulses' trail" {
-  var player = Player(17)
-  player.send("3/2 7/3 5/5")
-  screen = player.press("h")
-  expect screen.contains("You can finish in 1 pulse. Press Space to send this one.")
-  expect screen.contains("Vent 2   Strength 5") and screen.contains("Pulses 3 ")
-  expect player.press(" {escape}").contains("★ ★ ★  Solved in 4 pulses!")
-}
-
-test "a hint takes the lowest strength that wins" {
-  var player = Player(6)
-  player.send("3/3 2/4")
-  expect player.press("h").contains("Vent 2   Strength 2")
-}
-
-// Presses h, checks what it aims and says, and sends that pulse.
-fn Player.follow_hint(edit self, vent: Int, strength: Int, words: Str) {
-  screen = @press("h")
-  expect screen.contains("Vent {vent}   Strength {strength}") and screen.contains(words)
-  _ = @press(" ")
-}
-
-test "hints count down to a finish" {
-  var player = Player()
-  player.send("2/2")
-  player.follow_hint(2, 4, "You can finish in 3 pulses.")
-  player.follow_hint(1, 1, "You can finish in 2 pulses.")
-  player.follow_hint(3, 1, "You can finish in 1 pulse.")
-  expect player.press(escape).contains("★ ☆ ☆  Solved in 4 pulses!")
-}
-
-test "hints follow the hidden pulses only until a finish is near" {
-  var player = Player(17)
-  player.send("2/1")
-  expect player.press("h").contains("The hidden pulses went another way. Undo 1 to rejoin them.")
-  _ = player.press("u")
-  for (vent, strength) in [(7, 1), (7, 1), (3, 2)] {
-    player.follow_hint(vent, strength, "That's the next hidden pulse. Press Space to send it.")
-  }
-
-  player.follow_hint(2, 5, "You can finish in 3 pulses.")
-  player.follow_hint(7, 3, "You can finish in 2 pulses.")
-  player.follow_hint(5, 5, "You can finish in 1 pulse.")
-  expect player.press(escape).contains("Solved in 6 pulses!")
-  expect player.press("s").contains("Hidden pulse 1 of 7")
-}
-
-// Tries every run of up to three pulses, the shortest first and then in the order of a dictionary,
-// and returns the first that wins without making a bed that the attempt has had.
-fn plain_finish(goal: Goal, had: [Bed]) -> List<Pulse>? {
-  var reached = Map.of_pairs([(copy had[had.size - 1].columns, List<Pulse>())])
-  for _ in 0..3 {
-    var next = Map<List<List<Grain>>, List<Pulse>>()
-    for columns, sent in reached {
-      bed = Bed(columns)
-      for choice in 0..5 * columns.size {
-        pulse = Pulse { vent: choice / 5, strength: choice % 5 + 1 }
-        after = bed.after(pulse)
-        if had.has(after) { continue }
-        if goal.is_met(after) { return sent + [pulse] }
-        if sent.size < 2 and not next.has(after.columns) { next[after.columns] = sent + [pulse] }
-      }
-    }
-
-    reached = next
-  }
-
-  none
-}
-
-type Few = Int where 0 <= it <= 3
-
-test "a hint gives any near finish" (level: EarlyLevel, to_go: Few, strays: [Pulse?; 2]) {
-  var player = Player(level)
-  hidden = copy player.app.game.puzzle.hidden
-  for pulse in hidden.pulses[..max(hidden.pulses.size - 1 - to_go, 0)] {
-    player.app.aim_at(pulse.vent, pulse.strength)
-    player.app.fire()
-  }
-
-  for pulse in strays.filter_map(stray => stray) {
-    player.app.aim_at(pulse.vent % hidden.start().width(), pulse.strength)
-    player.app.fire()
-  }
-
-  screen = player.press("h")
-  game = player.app.game
-  if game.is_solved() {
-    expect screen.contains("The spring is at rest.")
-  } else if plain_finish(game.puzzle.goal, game.played.beds) is some(pulses) {
-    expect screen.contains("You can finish in {pulses.size} pulse") and player.app.aim == pulses[0]
-  } else {
-    expect screen.contains("hidden pulse")
-  }
-}
-
 test "u brings back a solved puzzle after x, even twice and with a visit to another" {
   var player = Player(2)
   first_bed = copy player.app.game.bed()
@@ -323,177 +208,6 @@ test "a counted pulse ends the chance to get an attempt back, and a refused one 
   for _ in 0..2 {
     expect player.press("u").contains("Pulses 0 ") and player.app.game.bed() == first_bed
   }
-}
-
-const changes_nothing = "That would change nothing, so it isn't counted."
-
-test "a pulse that would change nothing is refused, and isn't help" {
-  var player = Player(4)
-  player.expect_refusal(4, 3, changes_nothing)
-  aiming = player.press("")
-  expect aiming.contains("Pulses 0 ") and aiming.contains("Vent 4   Strength 3")
-  expect aiming.contains("Will drop •••↓")
-  player.send("1/1 3/5")
-  screen = player.watch()
-  expect screen.contains("★ ★ ★  Solved in 2 pulses!") and screen.contains("Best 2\n")
-}
-
-test "a dropped attempt outlasts a pulse that would change nothing" {
-  var player = Player(4)
-  player.send("1/1")
-  before = copy player.app.game
-  _ = player.press("x")
-  player.expect_refusal(4, 1, changes_nothing)
-  expect player.press("u").contains("Pulses 1 ") and player.app.game == before
-}
-
-test "an empty column and a solved puzzle have their own messages" {
-  var player = Player(4)
-  player.expect_refusal(2, 1, "That would lift nothing, so it isn't counted.")
-  player.send("1/1 3/5")
-  player.expect_refusal(1, 1, "The spring is at rest. To play this one again, press u or x.")
-}
-
-fn had_that_bed(undos: Int) -> Text { "You've had that bed. Undo {undos} to get back to it." }
-
-test "a pulse that would make an earlier bed is refused, and undo gets there" {
-  var player = Player()
-  first_bed = copy player.app.game.bed()
-  player.send("2/1")
-  player.expect_refusal(2, 1, had_that_bed(1))
-  expect player.press("").contains("Pulses 1 ") and player.press("r").contains("Your pulse 1 of 1")
-  expect player.press("{escape}u").contains("Pulses 0 ") and player.app.game.bed() == first_bed
-}
-
-test "a bed that was undone, or left by starting over, can be made again" {
-  var player = Player(3)
-  player.send("3/3 3/1")
-  player.expect_refusal(3, 1, had_that_bed(1))
-  expect player.press("").contains("Pulses 2 ") and player.press("u").contains("Pulses 1 ")
-  player.send("3/1")
-  expect player.press("").contains("Pulses 2 ") and player.press("x").contains("Pulses 0 ")
-  player.send("3/3")
-  expect player.press("").contains("Pulses 1 ")
-}
-
-test "if an old save has had the bed twice, a refusal gives the fewest undos" {
-  var player = Player.with_played(1, List.filled(3, Pulse { vent: 1, strength: 1 }))
-  expect player.press("").contains("Pulses 3 ")
-  player.expect_refusal(2, 1, had_that_bed(1))
-}
-
-test "the hidden pulses' circle is counted only if it's sent exactly as they are" {
-  var player = Player(43)
-  player.send("4/1 4/1 4/1")
-  expect player.press("").contains("Pulses 3 ")
-  player.expect_refusal(4, 1, had_that_bed(2))
-
-  _ = player.press("x")
-  player.send("7/3 4/1 4/1")
-  player.expect_refusal(4, 1, had_that_bed(2))
-}
-
-fn that_counts(undos: Int) -> Text {
-  "That counts, but you've had this bed. Undo {undos} to have it in fewer pulses."
-}
-
-// Sends each pulse, and returns what's said once its grains have settled.
-fn Player.messages_after(edit self, pulses: Str) -> List<Text> {
-  pulses.words().map(pulse => {
-    @send(pulse)
-    message_on(@watch())
-  })
-}
-
-test "a circle that's counted gives a warning, which isn't help" {
-  var player = Player(43)
-  expect player.messages_after("4/1 4/1") == ["", ""]
-  player.send("4/1")
-  screen = if each(false, true) { player.press(left) } else { player.watch() }
-  expect message_on(screen) == that_counts(3) and screen.contains("Pulses 3 ")
-
-  _ = player.press("uuu")
-  player.send("7/1 4/3 7/3 2/3 2/3 5/4")
-  solved = player.watch()
-  expect solved.contains("★ ★ ★") and solved.contains("Best 6\n")
-}
-
-test "each counted pulse of a circle gives the warning, until one is refused" {
-  var player = Player(97)
-  expect player.messages_after("3/1 3/1 3/1 3/1")
-    == ["", that_counts(2), that_counts(2), had_that_bed(1)]
-  expect player.press("").contains("Pulses 3 ")
-}
-
-test "hidden pulses still earn three stars after a warning" {
-  var player = Player(289)
-  expect player.messages_after("1/1 7/1 3/2 1/2 1/1 5/5 6/4 3/5")
-    == ["", "", "", "", that_counts(2), "", "", ""]
-  expect player.press("").contains("★ ★ ★  Solved in 8 pulses!")
-}
-
-test "a warning says what the story's beds call for" {
-  var player = Player(each(levels_with_circles))
-  var beds: List<List<List<Grain>>> = [player.app.game.bed().columns]
-  for pulse in copy player.app.game.puzzle.hidden.pulses {
-    (_, after) = story(beds[beds.size - 1], pulse)
-    expected = beds.find(after).map(first => that_counts(beds.size - first)) else ""
-    expect message_on(player.press(keys_to_send(pulse) + escape)) == expected
-    beds.push(after)
-  }
-}
-
-test "a key that skips a circle shows the warning, if it's still true and there's no other news" {
-  (keys, message) = each(
-    (up, that_counts(3)),
-    ("2", that_counts(3)),
-    ("z", that_counts(3)),
-    ("r\x1b", that_counts(3)),
-    ("?\x1b", that_counts(3)),
-    ("l\r", that_counts(3)),
-    ("22", ""),
-    ("u", ""),
-    ("n", ""),
-    ("x", "Started over. Press u to get your pulses back."),
-    ("b", "You haven't solved this one yet."),
-    ("h", "That's the next hidden pulse. Press Space to send it."),
-    (" ", had_that_bed(2)),
-  )
-
-  var player = Player(43)
-  player.send("4/1 4/1 4/1")
-  expect message_on(player.press(keys)) == message
-}
-
-test "a warning goes back to the first time of several" {
-  var player = Player(152)
-  expect player.messages_after("3/1 3/1 3/1 3/1").last() == that_counts(4)
-}
-
-test "a pulse that skips a circle and makes a new bed doesn't get its warning" {
-  var player = Player(1829)
-  player.send("1/1 1/2")
-  expect player.app.notice == :circled(2)
-  expect player.press(" ").contains("Pulses 3 ") and message_on(player.watch()) == ""
-}
-
-test "a hint's finish goes round a bed that the attempt has had, even if that's longer" {
-  var player = Player(4)
-  player.send("3/5 2/1 2/1 2/1")
-  player.expect_refusal(2, 1, had_that_bed(1))
-  player.follow_hint(1, 1, "You can finish in 3 pulses.")
-  expect player.press("h h {escape}").contains("Solved in 7 pulses!")
-
-  // Through the refused bed, it would have taken two.
-  expect player.press("uuuuh").contains("You can finish in 1 pulse.")
-}
-
-test "a hint says to undo if the next hidden pulse would be refused" {
-  var player = Player(289)
-  player.send("7/1 1/1 3/2 1/2")  // The hidden pulses begin 1/1 7/1 3/2 1/2 1/1.
-  player.expect_refusal(1, 1, had_that_bed(1))
-  expect player.press("h").contains("Undo 1 to rejoin them.")
-  expect player.press("uh h h {escape}").contains("Solved in 6 pulses!")
 }
 
 test "with no pulses played, x does nothing" {
@@ -955,31 +669,6 @@ fn expect_as_noted(moves: [Move]) {
 
 test "the screen agrees with a notebook after any moves" (moves: [Move; 16]) {
   expect_as_noted(moves)
-}
-
-// Sending one weak pulse several times over makes circles common.
-test "a refusal says what the story's beds call for" (level: EarlyLevel, runs: [(u8, Bool); 3]) {
-  var player = Player(level)
-  var beds: List<List<List<Grain>>> = [player.app.game.bed().columns]
-  for (drawn, is_weakest) in runs {
-    pulse = Pulse { vent: drawn % beds[0].size, strength: if is_weakest { 1 } else { 2 } }
-    for _ in 0..6 {
-      now = copy beds[beds.size - 1]
-      if now[pulse.vent].is_empty() or player.app.game.is_solved() { break }
-      (_, after) = story(now, pulse)
-      if beds.reversed().find(after) is some(undos) {
-        message = if undos == 0 { "{changes_nothing}" } else { had_that_bed(undos) }
-        player.expect_refusal(pulse.vent + 1, pulse.strength, message)
-        break
-      }
-
-      expect player.press(keys_to_send(pulse)).contains("Pulses {beds.size} ")
-      beds.push(after)
-    }
-  }
-
-  game = player.app.game
-  expect hints_win(game) and (game.is_solved() or hints_keep_promise(game))
 }
 
 test "each puzzle keeps its own pulses to undo" {
