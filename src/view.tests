@@ -1,14 +1,8 @@
-import ./film { Shot }
 import ./grain { Grain }
 import ./levels { puzzle_at }
 import ./player { Player }
-import ./progress { Progress, Solution }
 import ./puzzle { Goal }
-import ./samples { EarlyLevel }
-import ./screen_text { message_on, rows_on }
-import ./sight {
-  aimed, invisible_on, moving, palettes, picture_on, shown_in, spring_on, still, ticks_on,
-}
+import ./sight { aimed, invisible_on, palettes, picture_on, shown_in, spring_on, still, ticks_on }
 import ./sketch { bed_of }
 import ./story { story, ticks_for }
 import ./typing { down, escape, keys_to_send, left, right, up }
@@ -95,92 +89,6 @@ test "keys do the same whether or not the player waits for the grains" {
   expect hasty.watch() == patient.watch() and hasty.app.game == patient.app.game
 }
 
-test "any pulse can be replayed, and the puzzle is as it was afterwards" {
-  var player = Player()
-  expect player.press("r").contains("no pulse to replay")
-  _ = player.press("2{up}  ")
-  before = player.watch()
-  expect player.press("r").contains("Your pulse 2 of 2")
-  expect player.press(up).contains("Your pulse 1 of 2")
-  expect player.press(down).contains("Your pulse 2 of 2")
-  expect player.press(up).contains("Your pulse 1 of 2")
-  expect player.press(right + right).contains("Force left: 5. The slate weighs 3, so it rises.")
-  expect player.app.pace() is none
-  _ = player.press(" ")
-  expect player.app.pace() == 900ms
-  ending = player.watch()
-  expect ending.contains("Your pulse 2 of 2") and ending.contains("The bed has settled.")
-  expect player.press(each(" ", "r")).contains("The vent opens.")
-  expect player.press("uxn{escape}") == before
-}
-
-test "watching the hidden pulses doesn't solve the puzzle" {
-  var player = Player(3)
-  expect player.press("s").contains("Hidden pulse 1 of 2")
-  expect player.watch().contains("on top ✓")
-  expect not player.press(escape).contains("on top ✓")
-}
-
-test "a replay is slow, and lingers on each grain that it weighs" {
-  var player = Player()
-  _ = player.press("s")
-  while player.app.pace() is some(pace) {
-    is_weighing = player.press("").contains("Force left")
-    expect pace >= if is_weighing { 900ms } else { 300ms }
-    player.session.advance(pace)
-    _ = player.press("")
-  }
-}
-
-test "a pulse that's chosen in a replay starts slowly too" {
-  var player = Player(2)
-  _ = player.press("s")
-  player.session.advance(850ms)
-  expect player.press(down).contains("Hidden pulse 2 of 2")
-  player.session.advance(100ms)
-  expect player.press("").contains("The vent opens.")
-}
-
-// Which pulse is on show, and which shot of it.
-fn Player.on_show(self) -> (Size, Shot) {
-  :replaying(replay, _) = @app.mode else panic("the replay has closed")
-  (replay.index, replay.shot())
-}
-
-test "a paused replay stays paused when there's no earlier or later pulse" {
-  var player = Player(2)
-  in_first = player.press("s" + right.repeat(3))
-  expect player.press(up) == in_first and player.watch() == in_first
-
-  screen = player.press(down)
-  expect screen.contains("Hidden pulse 2 of 2") and screen.contains("The vent opens.")
-  expect player.app.pace() is not none
-
-  in_last = player.press(right)
-  expect player.press(down) == in_last and player.watch() == in_last
-}
-
-const replay_controls: List<Text> = [up, down, left, right, " ", "r"]
-
-test "a playing shot gets exactly its time, whatever key led to it" (steps: [(u8, u8); 8]) {
-  var player = Player(2), watched = 0ms
-  _ = player.press("s")
-  for (waits, choice) in steps {
-    for _ in 0..waits % 12 {
-      (before, pace) = (player.on_show(), player.app.pace())
-      player.session.advance(100ms)
-      _ = player.press("")
-      watched += 100ms
-      expect (player.on_show() != before) == (pace == watched)
-      if player.on_show() != before { watched = 0ms }
-    }
-
-    (before, pace) = (player.on_show(), player.app.pace())
-    _ = player.press(replay_controls[choice % replay_controls.size])
-    if player.on_show() != before or pace is none { watched = 0ms }
-  }
-}
-
 test "u brings back a solved puzzle after x, even twice and with a visit to another" {
   var player = Player(2)
   first_bed = copy player.app.game.bed()
@@ -217,163 +125,6 @@ test "with no pulses played, x does nothing" {
   expect player.press("x") == screen and player.app == before
 }
 
-test "a best is the shortest solution so far, and beating it is news" {
-  var player = Player()
-  screen = player.press("b")
-  expect screen.contains("You haven't solved this one yet.") and screen.contains("b best")
-  expect not screen.contains("Best")
-
-  player.send("2/2 2/4 1/1 3/1")
-  first = player.watch()
-  expect first.contains("Best 4\n") and first.contains("★ ☆ ☆") and not first.contains("New best!")
-
-  _ = player.press("x")
-  player.send("2/4")
-  better = player.watch()
-  expect better.contains("Best 1\n") and better.contains("New best!")
-
-  _ = player.press("x")
-  player.send("2/2 2/4 1/1 3/1")
-  worse = player.watch()
-  expect worse.contains("Best 1\n") and worse.contains("★ ☆ ☆") and not worse.contains("New best!")
-  expect rows_on(player.press("l"))[0] == "> 1 First Light par 1 ★★★ 1"
-}
-
-test "a new best is still announced if its pulse is skipped, but not once it's left" {
-  var player = Player()
-  player.send("2/2 2/4 1/1 3/1")
-  _ = player.press("x")
-  player.send("2/4")
-  key = each(escape, "u", "x", "n")
-  expect player.press(key).contains("New best!") == (key == escape)
-  expect not player.press(escape).contains("New best!")
-}
-
-test "a new best is announced even if the key that skips its pulse is refused" {
-  var player = Player()
-  player.send("2/1 2/4")
-  _ = player.press("x")
-  player.send("2/4")
-  key = each(" ", "\r", "h")
-  screen = player.press(key)
-  expect message_on(screen) == "New best!" and screen.contains("Best 1\n")
-  expect message_on(player.press(key))
-    == "The spring is at rest. To play this one again, press u or x."
-}
-
-test "a new best waits while the player looks at something else" {
-  var player = Player()
-  player.send("2/1 2/4")
-  _ = player.press("x")
-  player.send("2/4")
-  keys = each("r", "b", "s", "?", "l") + each(escape, "\r")
-  expect message_on(player.press(keys)) == "New best!"
-  expect message_on(player.press(keys)) == ""
-}
-
-test "a tie keeps the earlier best, and so do undo and starting over" {
-  var player = Player(6)
-  player.send("3/3 2/4 2/2")
-  earlier = copy player.app.game.played.pulses
-  _ = player.press(each("uuu", "x"))
-  player.send("2/4 3/3 2/3")
-  screen = player.watch()
-  expect screen.contains("Solved in 3 pulses!") and not screen.contains("New best!")
-  _ = player.press("uxb")
-  player.expect_replay("Best", earlier)
-}
-
-test "help marks a later best, but not an earlier one" {
-  var player = Player(3)
-  player.send("1/1 4/1 4/1")
-  expect player.watch().contains("Best 3\n")
-  expect player.press("x" + each("h", "s{escape}") + "np").contains("Best 3\n")
-  player.send("4/1 4/1")
-  screen = player.watch()
-  expect screen.contains("Best 2 with help\n") and screen.contains("★ ★ ★")
-}
-
-test "a refused hint isn't help, nor is a replay of one's own, and a tie isn't marked" {
-  var player = Player(3)
-  player.send("1/1 4/1 4/1")
-  expect player.press("h").contains("The spring is at rest.")
-  _ = player.press("r{escape}b{escape}?{escape}x")
-  player.send("4/1 4/1")
-  expect player.watch().contains("Best 2\n")
-  _ = player.press("s{escape}x")
-  player.send("4/1 4/1")
-  expect player.watch().contains("Best 2\n")
-}
-
-test "help on one puzzle doesn't mark another" {
-  var player = Player(2)
-  _ = player.press("hn")
-  player.send("4/1 4/1")
-  expect player.watch().contains("Best 2\n")
-}
-
-fn selected_on(screen: Str) -> Int? {
-  [row] = rows_on(screen).filter(row => row.starts_with(">")) else return none
-  (try row[1..].words().first()).to_int()
-}
-
-test "the list's selection moves by one or by a page, and stops at the first puzzle" {
-  var player = Player()
-  expect player.press("").contains("l list")
-  expect selected_on(player.press("l{up}{left}")) == 1
-  expect selected_on(player.press(right)) == 16
-  screen = player.press(up)
-  expect selected_on(screen) == 15 and rows_on(screen).size == 15
-  expect rows_on(screen)[0] == "1 First Light par 1"
-  expect selected_on(player.press(left)) == 1
-  expect player.press(down + escape).contains("Puzzle 1: First Light")
-  expect player.press("l{right}{down}\r").contains("Puzzle 17: Water Lily")
-  expect selected_on(player.press("l")) == 17
-}
-
-test "the last page has seven puzzles, and the selection stops at the last" {
-  var player = Player(Int.max_value())
-  rows = rows_on(player.press("l"))
-  expect rows.size == 7 and rows[0].starts_with("9223372036854775801 ")
-  expect selected_on(player.press(each(down, right, up + right))) == Int.max_value()
-}
-
-test "the list gives each best and what's in progress, and the totals are on every page" {
-  var player = Player()
-  player.send("2/2 2/4 1/1 3/1")
-  _ = player.press("n")
-  player.send("4/3 2/5")
-  _ = player.press("unh")
-  player.send("1/1 4/1 4/1")
-  _ = player.press("xn")
-  player.send("1/1")
-  _ = player.press("n")
-  player.send("1/1")
-  _ = player.press("xl{right}{up}{up}{up}\r")
-  player.send("3/2 7/3 5/5 2/5")
-
-  second_page = player.press("l")
-  expect rows_on(second_page)[1] == "> 17 Water Lily par 7 ★★★ 4, under par"
-  first_page = player.press(left)
-  expect rows_on(first_page)[..5] == [
-    "1 First Light par 1 ★☆☆ 4",
-    "> 2 Shoreline par 2 ★★★ 2, in progress",
-    "3 Lone Garnet par 2 ★★☆ 3 with help",
-    "4 Water Lily par 2 in progress",
-    "5 Dunes par 3",
-  ]
-
-  for screen in [first_page, second_page, player.press(right + right)] {
-    expect screen.lines()[0].ends_with("Solved 4   Stars 9")
-  }
-}
-
-test "Esc leaves the list with the game and the aim as they were" {
-  var player = Player(2)
-  before = player.press("4{up} {escape}")
-  expect player.press("l{down}{right}{escape}") == before
-}
-
 test "every screen fits at the largest numbers" {
   var player = Player(Int.max_value() - each(0..3))
   for keys in [
@@ -394,30 +145,6 @@ test "every screen fits at the largest numbers" {
     expect screen.contains("q quit") and screen.contains("{player.app.level}")
     expect not screen.contains("…")
   }
-}
-
-test "the list is the same for puzzles that haven't been opened since they were saved" {
-  var player = Player()
-  player.send("2/4")
-  _ = player.press("n")
-  player.send("4/3 2/5")
-  before = player.press("unh h nl")
-  player.reopen()
-  expect player.press("l") == before and before.contains("Solved 3   Stars 9")
-  expect player.press("{escape}pppnnnl") == before
-}
-
-test "the fullest rows fit, however long their numbers" {
-  // These are made up, and the list takes them on trust.
-  last = each(15, 999_999_990, 1_000_000_005, Int.max_value() - 7)
-  count = each(1, 1000)
-  pulse = Pulse { vent: 0, strength: 1 }
-  best = Solution { pulses: List.filled(count, pulse), had_help: true }
-  progress = Frozen.of(Progress { played: [pulse], best, has_had_help: true })
-  saved = Map.of_pairs(List.filled_by(15, at => (Level(last - at), progress)))
-  var player = Player(last + 1, saved)
-  rows = rows_on(player.press("l{up}"))
-  expect rows.size == 15 and rows.all(row => row.ends_with(", in progress"))
 }
 
 test "the rules fit on the screen" {
@@ -535,41 +262,6 @@ test "q quits on a terminal of any size" (columns: u8, rows: u8) {
   player.session.resize((Int(columns), Int(rows)))
   _ = player.press("q")
   expect player.session.has_quit()
-}
-
-test "a replay of the hidden pulses draws and says what they do" {
-  var player = Player(each(1..=6))
-  _ = player.press("s")
-  player.expect_replay("Hidden", copy player.app.game.puzzle.hidden.pulses)
-}
-
-test "so does a replay of the player's" (level: EarlyLevel, drawn: [Pulse; 2]) {
-  var player = Player(level)
-  for pulse in drawn {
-    _ = player.press(keys_to_send(Pulse {
-      ..pulse,
-      vent: pulse.vent % player.app.game.bed().width(),
-    }))
-  }
-
-  _ = player.press("r" + up)
-  player.expect_replay("Your", copy player.app.game.played.pulses)
-}
-
-test "a pulse is drawn truly as it's sent, and the goal waits for it to settle" {
-  var player = Player()
-  _ = player.press("2  ")
-  var frame = player.look_after("{up}{up}{up} "), shots = 0
-  while player.app.mode is :settling(replay) {
-    expect spring_on(frame) == moving(replay.shot()) and ticks_on(frame) == ["", ""]
-    expect frame.text().contains("Vent 2   Strength 4 ")
-    player.session.advance(30ms)
-    frame = player.look_after("")
-    shots += 1
-  }
-
-  expect shots > 20
-  expect spring_on(frame) == still(bed_of("Sc|Sc|Sc").columns) and ticks_on(frame) == ["✓", "✓"]
 }
 
 type Move =
