@@ -5,9 +5,9 @@ import ./levels { puzzle_at }
 import ./main
 import ./progress { Solution }
 import ./pulse { Pulse }
-import ./screen_text { rows_on }
+import ./screen_text { message_on, rows_on }
 import ./sight { aimed, spring_on }
-import ./typing { down, escape, keys_to_send_all, right, up }
+import ./typing { down, escape, keys_to_send_all, left, right, up }
 
 const set_aside_notice = "A damaged save was set aside."
 
@@ -51,6 +51,12 @@ fn Window.press(edit self, keys: Str) -> Text {
 
 // Esc skips to the end of the last pulse.
 fn Window.send(edit self, pulses: Str) -> Text { @press(keys_to_send_all(pulses) + escape) }
+
+// Returns the screen once a pulse has had time to settle.
+fn Window.watch(edit self) -> Text {
+  wait(5s)
+  @look().text()
+}
 
 fn Window.quit(edit self) {
   _ = @press("q")
@@ -133,6 +139,22 @@ test "the beds that an attempt has had outlast quitting" with scenarios {
     expect window.press("1{up} ").contains(refusal) and files() == before
     expect window.reopen().contains("Pulses 2 ")
     expect window.press("1{up} ").contains(refusal)
+    window.quit()
+  })
+}
+
+test "a warning doesn't outlast quitting, but its circle does" with scenarios {
+  on_machine(scene: () => {
+    var window = Window("43")
+    _ = window.send("4/1 4/1 4/1")
+    screen = window.reopen()
+    expect screen.contains("Pulses 3 ") and message_on(screen).starts_with("Choose a vent")
+    expect message_on(window.press("4 ")) == "You've had that bed. Undo 2 to get back to it."
+    _ = window.press("u4 ")
+    warned = window.watch()
+    expect warned.contains("Pulses 3 ")
+    expect message_on(warned)
+      == "That counts, but you've had this bed. Undo 3 to have it in fewer pulses."
     window.quit()
   })
 }
@@ -230,6 +252,20 @@ test "with no folder for saves, the game says so and can be played" with scenari
     expect screen.contains("Best 2") and screen.contains("Not saving")
     window.quit()
     expect files().is_empty()
+  })
+}
+
+test "a replay hides the best and the warning that it isn't saved" with scenarios {
+  on_machine(["XDG_STATE_HOME=rel", "HOME=rel"], () => {
+    var window = Window("4")
+    solved = window.send("1/1 3/5")
+    expect solved.contains("Best 2") and solved.contains("Not saving")
+    replay = window.press("b")
+    expect replay.lines()[0].contains("Best pulse 1 of 2")
+    expect not replay.contains("Best 2") and not replay.contains("Not saving")
+    expect window.press("\r") == solved
+    window.quit()
+    expect files().is_empty() and not io.exists("rel")
   })
 }
 
@@ -406,6 +442,24 @@ test "damage that any key finds is announced at once, beside that key's own news
     expect screen.contains(set_aside_notice) and screen.contains(news)
     expect screen.contains("q quit") and not screen.contains("…")
     expect not window.press("{escape}1").contains(set_aside_notice)
+    window.quit()
+  })
+}
+
+test "damage and a new best show together, and go together" with scenarios {
+  on_machine(scene: () => {
+    var window = Window()
+    _ = window.send("2/1 2/4") + window.press("x")
+    write_file("/state/sand/puzzle-1", "sand")
+    _ = window.press(keys_to_send_all("2/4"))
+    both = window.watch()
+    expect both.lines()[19..22].map(line => line.trim())
+      == ["★ ★ ★  Solved in 1 pulse!", "New best!", set_aside_notice]
+    neither = window.press(left)
+    expect neither.lines()[19..22].map(line => line.trim())
+      == ["★ ★ ★  Solved in 1 pulse!", "Press n for the next puzzle.", ""]
+    expect window.reopen() == neither and neither.contains("Best 1\n")
+    expect files()["/state/sand/puzzle-1.damaged-1"] == "sand".bytes
     window.quit()
   })
 }

@@ -1,5 +1,4 @@
-// Aiming, solving, the rules and the terminal's size. view_tests/ has a file for each other
-// subject.
+// Aiming, solving, the rules and the terminal's size. The other subjects are in view_tests/.
 import ./player { Player }
 import ./sketch { bed_of }
 import ./typing { down, escape, left, right, up }
@@ -76,6 +75,13 @@ test "a terminal of any size shows the game or asks for room" (columns: u8, rows
   if 10 <= columns < 80 and rows >= 2 { expect screen.contains("Enlarge") }
 }
 
+test "a larger terminal has the same screen in its middle" {
+  var player = Player(4)
+  lines = player.press("").lines().map(line => (" ".repeat(10) + line).trim_end() + "\n")
+  player.session.resize((100, 30))
+  expect player.press("").trim_end() == ("\n\n\n" + lines.join("")).trim_end()
+}
+
 test "Enter sends no pulse while the terminal is too small to show it" {
   var player = Player()
   player.session.resize((79, 24))
@@ -115,6 +121,16 @@ test "every screen fits at the largest numbers" {
     expect screen.contains("q quit") and screen.contains("{player.app.level}")
     expect not screen.contains("…")
   }
+}
+
+test "the heading has the game's name only if there's room" {
+  var player = Player(Int.max_value() - 1)
+  crowded = copy player.press("").lines()[0]
+  expect crowded.contains("Puzzle 9223372036854775806: Garnet Seam")
+  expect crowded.contains("Pulses 0   Par 5") and not crowded.contains("Sand in the Spring")
+  roomy = copy player.press("n").lines()[0]
+  expect roomy.contains("Puzzle 9223372036854775807: Daybreak")
+  expect roomy.contains("Pulses 0   Par 8") and roomy.contains("Sand in the Spring")
 }
 
 test "the rules fit on the screen" {

@@ -57,6 +57,14 @@ test "a new best waits while the player looks at something else" {
   expect message_on(player.press(keys)) == ""
 }
 
+test "a new best is announced if p skips its pulse, and there's no earlier puzzle" {
+  var player = Player.earning_new_best()
+  screen = player.press("p")
+  expect screen.contains("Puzzle 1:") and message_on(screen) == "New best!"
+  again = player.press("p")
+  expect message_on(again) == "" and again.contains("Best 1\n")
+}
+
 test "a tie keeps the earlier best, and so do undo and starting over" {
   var player = Player(6)
   player.send("3/3 2/4 2/2")

@@ -68,6 +68,14 @@ test "Esc leaves the list with the game and the aim as they were" {
   expect player.press("l{down}{right}{escape}") == before
 }
 
+test "Enter on the open puzzle resets the aim, which Esc doesn't, and keeps the pulses" {
+  var player = Player(4)
+  player.send("1/1")
+  expect player.press("450{up}{up}l{escape}").contains("Vent 4   Strength 3")
+  screen = player.press("l\r")
+  expect screen.contains("Vent 3   Strength 1") and screen.contains("Pulses 1 ")
+}
+
 test "the list is the same for puzzles that haven't been opened since they were saved" {
   var player = Player()
   player.send("2/4")
