@@ -26,7 +26,7 @@ pub type Mode =
   | settling(Replay)
   | replaying(Replay, Source)
   | reading_rules
-  | browsing(selected: Level)
+  | in_list(selected: Level)
 
 pub type App {
   pub readonly level: Level,
@@ -59,7 +59,7 @@ pub type App {
     :settling(replay) | :replaying(replay, :played) => replay.trail == @game.played
     :replaying(replay, :hidden) => replay.trail == @game.puzzle.hidden
     :replaying(replay, :best) => @game.best is some(best) and replay.trail == best.trail
-    :aiming | :reading_rules | :browsing(_) => true
+    :aiming | :reading_rules | :in_list(_) => true
   }
 
   // A warning of a circle never outlasts the bed and the count that it's true of.
@@ -185,7 +185,7 @@ pub fn App.report_damage(edit self) {
 // How long each shot stays on the screen, or none if nothing is moving.
 pub fn App.pace(self) -> Duration? {
   match @mode {
-    :aiming | :reading_rules | :browsing(_) => none
+    :aiming | :reading_rules | :in_list(_) => none
     :settling(_) => 30ms
     :replaying(replay, _) if replay.is_paused or replay.is_finished() => none
     :replaying(replay, _) => if replay.shot().phase.is_one_shot() { 900ms } else { 300ms }
@@ -240,19 +240,19 @@ pub fn App.open_rules(edit self) {
 }
 
 pub fn App.open_list(edit self) {
-  claim @game == old @game and @mode == :browsing(@level)
+  claim @game == old @game and @mode == :in_list(@level)
 
-  @mode = :browsing(@level)
+  @mode = :in_list(@level)
 }
 
 // Moves this many puzzles down or up the list, or as far as it goes.
 pub fn App.move_selection(edit self, offset: Int) {
   claim @game == old @game
-  claim if (old @mode) is :browsing(before) {
-    @mode is :browsing(selected) and selected == max(1, min(before + offset, Int.max_value()))
+  claim if (old @mode) is :in_list(before) {
+    @mode is :in_list(selected) and selected == max(1, min(before + offset, Int.max_value()))
   }
 
-  if @mode is :browsing(selected) { @mode = :browsing(max(selected.saturating_add(offset), 1)) }
+  if @mode is :in_list(selected) { @mode = :in_list(max(selected.saturating_add(offset), 1)) }
 }
 
 pub fn App.resume(edit self) {

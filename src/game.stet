@@ -3,7 +3,7 @@ part proofs/hints
 
 import ./bed { Bed }
 import ./finish { Finish, begins_finish, can_finish, more_will_do, near_finish }
-import ./progress { Progress, Solution }
+import ./progress { Progress, SavedBest }
 import ./pulse { Pulse }
 import ./puzzle { Puzzle }
 import ./trail { Trail }
@@ -20,7 +20,7 @@ pub type Game {
   // True once the player has had a hint, or has watched the hidden pulses.
   pub readonly has_had_help: Bool = false,
 }
-  // The player starts from the bed that the hidden pulses solve, and gets on only by fair pulses.
+  // Every bed is reached from the puzzle's first, by pulses that had grains to lift.
   claim @puzzle.allows(@played)
   claim every method { @puzzle == old @puzzle }
 
@@ -239,12 +239,12 @@ pub fn Game.progress(self) -> Progress {
     played: @played.pulses,
     is_solved: @is_solved(),
     dropped: if @dropped is some(attempt) { attempt.pulses } else { [] },
-    best: @best.map(best => Solution { pulses: best.trail.pulses, had_help: best.had_help }),
+    best: @best.map(best => SavedBest { pulses: best.trail.pulses, had_help: best.had_help }),
     has_had_help: @has_had_help,
   }
 }
 
-// Plays the progress again on the puzzle. Returns none unless a player could have made it.
+// Plays the progress again on the puzzle. Returns none if no version could have saved it.
 pub fn Game.restore(puzzle: Puzzle, progress: Progress) -> Game? {
   claim if result is some(game) { game.puzzle == puzzle and game.progress() == progress }
 

@@ -78,7 +78,7 @@ test "a game comes back from its progress" (level: EarlyLevel, steps: [Step; 12]
   }
 }
 
-fn unaided(pulses: [Pulse]) -> Solution { Solution { pulses, had_help: false } }
+fn unaided(pulses: [Pulse]) -> SavedBest { SavedBest { pulses, had_help: false } }
 
 test "progress that no player could have made is refused" {
   progress = each(
@@ -93,7 +93,7 @@ test "progress that no player could have made is refused" {
     Progress { best: unaided([]) },
     Progress { best: unaided([idle]) },
     Progress { best: unaided([uncover, idle]) },
-    Progress { best: Solution { pulses: [uncover], had_help: true } },
+    Progress { best: SavedBest { pulses: [uncover], had_help: true } },
   )
 
   expect Game.restore(small_game().puzzle, progress) is none

@@ -2,7 +2,8 @@
 // puzzle.
 import ./pulse { Pulse }
 
-pub data Solution { pulses: List<Pulse>, had_help: Bool }
+// The player's best, without the beds that it went through.
+pub data SavedBest { pulses: List<Pulse>, had_help: Bool }
 
 pub data Progress {
   played: List<Pulse> = [],
@@ -10,7 +11,7 @@ pub data Progress {
   is_solved: Bool = false,
   // The attempt that undo would bring back, if there is one.
   dropped: List<Pulse> = [],
-  best: Solution? = none,
+  best: SavedBest? = none,
   has_had_help: Bool = false,
 }
 

@@ -99,15 +99,17 @@ fn Puzzle.is_next_hidden(self, sent: [Pulse], pulse: Pulse) -> Bool {
   @hidden.pulses.get(sent.size) == pulse and @hidden.pulses[..sent.size] == sent
 }
 
-// True if a player could have sent these pulses from the first bed. That includes those that get
-// nowhere, since earlier versions counted them and their saves still have to open.
+// True if the trail starts from the first bed, and each pulse had grains to lift on an unsolved
+// bed. That's looser than `counts`: a pulse that changes nothing or makes an earlier bed is refused
+// in play, but earlier versions counted it, and their saves still have to open.
 pub spec fn Puzzle.allows(self, trail: Trail) -> Bool {
   trail.beds[0] == @hidden.beds[0] and every at, pulse in trail.pulses {
     not @goal.is_met(trail.beds[at]) and not trail.beds[at].columns[pulse.vent].is_empty()
   }
 }
 
-// Runs the pulses from the first bed. Returns none if a player couldn't have sent them.
+// Runs a save's pulses from the first bed, or returns none if the puzzle doesn't allow them. It
+// accepts some that `refusal` wouldn't.
 pub fn Puzzle.play(self, pulses: [Pulse]) -> Trail? {
   claim if result is some(trail) { @allows(trail) and trail.pulses == pulses }
   claim every sent: Trail {

@@ -1,5 +1,5 @@
 import codec
-import ./progress { Solution }
+import ./progress { SavedBest }
 import ./pulse { Pulse }
 
 const first = Pulse { vent: 3, strength: 3 }
@@ -7,7 +7,7 @@ const second = Pulse { vent: 1, strength: 5 }
 
 const sample = Progress {
   dropped: [first],
-  best: Solution { pulses: [first, second], had_help: true },
+  best: SavedBest { pulses: [first, second], had_help: true },
   has_had_help: true,
 }
 
@@ -18,6 +18,7 @@ test "a save from the first version that had them still reads" {
   )
 
   expect decode(2, saved else panic("that's hex")) == sample
+  expect saved == encode(2, sample)
 }
 
 test "a save is refused if a bit of it changes, or it's cut short" {

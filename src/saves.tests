@@ -3,7 +3,7 @@ import extra/tui { Frame, Pane }
 import server/scenarios { HostProcess, main_host, set_disk_fault, start_command, wait, write_file }
 import ./levels { puzzle_at }
 import ./main
-import ./progress { Solution }
+import ./progress { SavedBest }
 import ./pulse { Pulse }
 import ./screen_text { message_on, rows_on }
 import ./sight { aimed, spring_on }
@@ -330,7 +330,7 @@ test "a save that no player could have made is set aside, whatever its checksum"
     each(
       Progress { played: [Pulse { vent: 0, strength: 1 }] },
       Progress { dropped: [Pulse { vent: 9, strength: 1 }] },
-      Progress { best: Solution { pulses: [Pulse { vent: 3, strength: 3 }], had_help: false } },
+      Progress { best: SavedBest { pulses: [Pulse { vent: 3, strength: 3 }], had_help: false } },
     ),
   )
 
@@ -467,7 +467,7 @@ test "damage and a new best show together, and go together" with scenarios {
 test "an earlier version's save opens with the pulses that got nowhere" with scenarios {
   lone_grain = Pulse { vent: 3, strength: 3 }
   pulses: List<Pulse> = [lone_grain, Pulse { vent: 0, strength: 1 }, Pulse { vent: 2, strength: 5 }]
-  best = Solution { pulses, had_help: false }
+  best = SavedBest { pulses, had_help: false }
   on_machine(scene: () => {
     write_file("/state/sand/puzzle-4", save_format.encode(4, Progress { dropped: pulses, best }))
     var window = Window("4")

@@ -3,10 +3,10 @@ import extra/term_ui as ui
 import extra/tui { Frame, Run, Style }
 import ./app { App, Notice, Source }
 import ./bed { Bed }
-import ./catalog
+import ./puzzle_list
 import ./film { Phase }
 import ./game { Game, max_stars }
-import ./help
+import ./rules_page
 import ./levels { Level }
 import ./paint
 import ./pulse { Pulse, max_strength }
@@ -48,14 +48,14 @@ fn show_game(edit app: App) {
     :settling(replay) => settling_screen(app, replay)
     :replaying(replay, source) => replay_screen(app, replay, source)
     :reading_rules => rules_screen(app)
-    :browsing(selected) => list_screen(app, selected)
+    :in_list(selected) => list_screen(app, selected)
   }
 
   match app.mode {
     :aiming | :settling(_) => play_keys(edit app)
     :replaying(_, _) => replay_keys(edit app)
     :reading_rules => rules_keys(edit app)
-    :browsing(selected) => list_keys(edit app, selected)
+    :in_list(selected) => list_keys(edit app, selected)
   }
 }
 
@@ -183,7 +183,7 @@ fn replay_keys(edit app: App) {
 
 fn rules_screen(app: App) {
   heading(app, "Rules")
-  help.page()
+  rules_page.page()
   key_line([("Esc", "back to the puzzle"), ("q", "quit")])
 }
 
@@ -192,9 +192,9 @@ fn rules_keys(edit app: App) {
 }
 
 fn list_screen(app: App, selected: Level) {
-  heading_with("Puzzles", catalog.totals(app))
+  heading_with("Puzzles", puzzle_list.totals(app))
   ui.column(height: :fixed(paint.spring_rows + 3), padding: (0, 1), () => {
-    catalog.page(app, selected)
+    puzzle_list.page(app, selected)
   })
 
   key_line([("↑↓", "select"), ("←→", "page"), ("Enter", "open")])
@@ -204,8 +204,8 @@ fn list_screen(app: App, selected: Level) {
 fn list_keys(edit app: App, selected: Level) {
   if ui.is_pressed(:up) { app.move_selection(-1) }
   if ui.is_pressed(:down) { app.move_selection(1) }
-  if ui.is_pressed(:left) { app.move_selection(-catalog.page_size) }
-  if ui.is_pressed(:right) { app.move_selection(catalog.page_size) }
+  if ui.is_pressed(:left) { app.move_selection(-puzzle_list.page_size) }
+  if ui.is_pressed(:right) { app.move_selection(puzzle_list.page_size) }
   if ui.is_pressed(:enter) { app.open_puzzle(selected) }
   if ui.is_pressed(:escape) { app.resume() }
 }

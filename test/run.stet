@@ -7,7 +7,7 @@ import settings
 import tasks
 import extra/tui
 import /src/levels { puzzle_at }
-import /src/progress { Progress, Solution }
+import /src/progress { Progress, SavedBest }
 import /src/pulse { Pulse }
 import /src/save_format
 
@@ -79,7 +79,7 @@ fn is_quick_with_a_thousand_played() {
   io.make_folders("state/sand", durable: false)
   for level in 1..=1000 {
     pulses = copy puzzle_at(level).hidden.pulses
-    progress = Progress { dropped: pulses, best: Solution { pulses, had_help: false } }
+    progress = Progress { dropped: pulses, best: SavedBest { pulses, had_help: false } }
     io.save("state/sand/puzzle-{level}", save_format.encode(level, progress), durable: false)
   }
 

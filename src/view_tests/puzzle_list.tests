@@ -1,7 +1,7 @@
 // The list of puzzles.
 import ../levels { Level }
 import ../player { Player }
-import ../progress { Progress, Solution }
+import ../progress { Progress, SavedBest }
 import ../pulse { Pulse }
 import ../screen_text { rows_on }
 import ../typing { down, escape, left, right, up }
@@ -92,7 +92,7 @@ test "the fullest rows fit, however long their numbers" {
   last = each(15, 999_999_990, 1_000_000_005, Int.max_value() - 7)
   count = each(1, 1000)
   pulse = Pulse { vent: 0, strength: 1 }
-  best = Solution { pulses: List.filled(count, pulse), had_help: true }
+  best = SavedBest { pulses: List.filled(count, pulse), had_help: true }
   progress = Frozen.of(Progress { played: [pulse], best, has_had_help: true })
   saved = Map.of_pairs(List.filled_by(15, at => (Level(last - at), progress)))
   var player = Player(last + 1, saved)
