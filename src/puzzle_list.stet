@@ -2,7 +2,8 @@
 import extra/term_ui as ui
 import extra/tui { Style }
 import ./app { App }
-import ./game { max_stars, stars_for }
+import ./badges { best_count, star_row }
+import ./game { stars_for }
 import ./levels { Level, outline_at }
 import ./progress { Progress }
 
@@ -46,9 +47,7 @@ fn remarks(progress: Progress, par: Size) -> List<Text> {
   var said = List<Text>()
   if progress.best is some(best) {
     count = best.pulses.size
-    stars = stars_for(count, par)
-    mark = if best.had_help { " with help" } else { "" }
-    said.push("{"★".repeat(stars)}{"☆".repeat(max_stars - stars)} {count}{mark}")
+    said.push("{star_row(stars_for(count, par))} {best_count(count, best.had_help)}")
     if count < par { said.push("under par") }
   }
 

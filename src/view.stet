@@ -2,21 +2,26 @@
 import extra/term_ui as ui
 import extra/tui { Frame, Run, Style }
 import ./app { App, Notice, Source }
+import ./badges { best_count, star_row }
 import ./bed { Bed }
-import ./puzzle_list
 import ./film { Phase }
-import ./game { Game, max_stars }
-import ./rules_page
+import ./game { Game }
 import ./levels { Level }
 import ./paint
 import ./pulse { Pulse, max_strength }
+import ./puzzle_list
 import ./replay { Replay }
+import ./rules_page
 
 const accent = Style { color: :cyan, bold: true }
 const gold = Style { color: :yellow, bold: true }
 const warning = Style { color: :red, bold: true }
 const screen_columns = 80
 const screen_rows = 24
+const rows_under_spring = 3
+
+// These end the last line of a replay, the rules and the list.
+const leaving_keys = [("Esc", "back to the puzzle"), ("q", "quit")]
 
 // Calls `before_drawing` only if the terminal has room for the game.
 pub fn show(edit app: App, before_drawing: fn(edit App)) {
@@ -76,7 +81,7 @@ fn play_screen(app: App) {
 
   // A second message takes the middle line.
   has_room = app.notice is none or not app.has_damage_news
-  ui.column(height: :fixed(3), () => {
+  ui.column(height: :fixed(rows_under_spring), () => {
     if game.is_solved() {
       stars_line(game)
       if has_room { ui.label("Press n for the next puzzle.", align: :center) }
@@ -95,7 +100,7 @@ fn play_screen(app: App) {
 fn settling_screen(app: App, replay: Replay) {
   heading(app, score(app.game))
   moving_board(app, replay)
-  ui.column(height: :fixed(3), () => {
+  ui.column(height: :fixed(rows_under_spring), () => {
     strength_line(replay.pulse())
     damage_line(app)
   })
@@ -157,7 +162,7 @@ fn replay_screen(app: App, replay: Replay, source: Source) {
 
   heading(app, "{whose} pulse {replay.index + 1} of {replay.trail.pulses.size}")
   moving_board(app, replay)
-  ui.column(height: :fixed(3), () => {
+  ui.column(height: :fixed(rows_under_spring), () => {
     strength_line(replay.pulse())
     ui.label(caption(replay.shot().phase), style: gold, align: :center)
     damage_line(app)
@@ -168,7 +173,7 @@ fn replay_screen(app: App, replay: Replay, source: Source) {
     ("↑↓", "earlier/later pulse"),
     ("Space", if app.pace() is none { "play " } else { "pause" }),
   ])
-  key_line([("r", "again"), ("Esc", "back to the puzzle"), ("q", "quit")])
+  key_line([("r", "again")] + leaving_keys)
 }
 
 fn replay_keys(edit app: App) {
@@ -184,7 +189,7 @@ fn replay_keys(edit app: App) {
 fn rules_screen(app: App) {
   heading(app, "Rules")
   rules_page.page()
-  key_line([("Esc", "back to the puzzle"), ("q", "quit")])
+  key_line(leaving_keys)
 }
 
 fn rules_keys(edit app: App) {
@@ -193,12 +198,12 @@ fn rules_keys(edit app: App) {
 
 fn list_screen(app: App, selected: Level) {
   heading_with("Puzzles", puzzle_list.totals(app))
-  ui.column(height: :fixed(paint.spring_rows + 3), padding: (0, 1), () => {
+  ui.column(height: :fixed(paint.spring_rows + rows_under_spring), padding: (0, 1), () => {
     puzzle_list.page(app, selected)
   })
 
   key_line([("↑↓", "select"), ("←→", "page"), ("Enter", "open")])
-  key_line([("Esc", "back to the puzzle"), ("q", "quit")])
+  key_line(leaving_keys)
 }
 
 fn list_keys(edit app: App, selected: Level) {
@@ -257,7 +262,7 @@ fn forecast_line(bed: Bed, pulse: Pulse) {
 }
 
 fn stars_line(game: Game) {
-  stars = "★ ".repeat(game.stars()) + "☆ ".repeat(max_stars - game.stars())
+  stars = star_row(game.stars(), gap: " ")
   count = game.played.pulses.size.with_noun("pulse", "pulses")
   ui.label("{stars} Solved in {count}!", style: gold, align: :center)
 }
@@ -326,8 +331,7 @@ fn board(app: App, bed: Bed, draw_spring: fn(edit Frame)) {
 // This goes above the goal, since the heading has no room for it.
 fn standing(edit frame: Frame, app: App) {
   if app.game.best is some(best) {
-    mark = if best.had_help { " with help" } else { "" }
-    frame.put(1, 0, "Best {best.trail.pulses.size}{mark}", gold)
+    frame.put(1, 0, "Best {best_count(best.trail.pulses.size, best.had_help)}", gold)
   }
 
   if not app.is_saving { frame.put(1, 1, "Not saving", warning) }
