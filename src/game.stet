@@ -1,5 +1,5 @@
 // The play on one puzzle.
-part proofs/hints
+part proofs/hidden_pulses, proofs/hints
 
 import ./bed { Bed }
 import ./finish { Finish, begins_finish, can_finish, more_will_do, near_finish }
@@ -268,23 +268,4 @@ pub fn Game.restore(puzzle: Puzzle, progress: Progress) -> Game? {
 
   if not is_recorded(puzzle, played, best) { return none }
   Game { puzzle, played, dropped, best, has_had_help: progress.has_had_help }
-}
-
-// Any game comes back from its progress exactly as it was.
-pub proof fn progress_restores(game: Game) {
-  claim Game.restore(game.puzzle, game.progress()) == game
-}
-
-// A player who sends the hidden pulses is never refused, and solves the puzzle with three stars.
-pub fn hidden_pulses_win(puzzle: Puzzle) -> Bool {
-  claim succeeds and result
-
-  var game = Game(puzzle)
-  for at, pulse in puzzle.hidden.pulses {
-    invariant game.played.beds[at] == puzzle.hidden.beds[at]
-
-    game.fire(pulse)
-  }
-
-  game.is_solved() and game.stars() == 3
 }

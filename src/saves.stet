@@ -1,9 +1,11 @@
 // Keeps the player's progress on disk. Each puzzle has a file of its own and one more says which is
 // open, so no key changes more than one file, and a file is only ever replaced whole.
+part proofs/starting_again
+
 import io
 import settings
 import ./app { App }
-import ./game { progress_restores }
+import ./game { Game }
 import ./levels { Level }
 import ./progress { Progress }
 import ./save_format
@@ -48,18 +50,6 @@ pub fn start(chosen: Level?) -> (App, Saves) {
   var app = App(chosen else saves.last_open() else 1, saves.load())
   saves.keep(edit app)
   (app, saves)
-}
-
-// A game that's written as a save and read back at a new start is exactly as it was left.
-pub fn starting_again_restores(app: App) -> Bool {
-  claim result
-
-  proof progress_restores(app.game)
-  contents = save_format.encode(app.level, app.progress_at(app.level))
-  progress = save_format.decode(app.level, contents) else return false
-  var saved = Map<Level, Frozen<Progress>>()
-  saved[app.level] = Frozen.of(progress)
-  App(app.level, saved).game == app.game
 }
 
 fn find_folder() -> Path? {

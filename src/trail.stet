@@ -1,4 +1,6 @@
 // A bed, the pulses that were run on it, and the bed that each of them left.
+part proofs/trail_undo
+
 import ./bed { Bed }
 import ./grain { Grain }
 import ./pulse { Pulse }
@@ -65,16 +67,4 @@ pub fn Trail.undo(edit self) {
   claim @is_rewound(old self, max((old @pulses).size - 1, 0))
 
   if @pulses.pop() is not none { _ = @beds.pop() }
-}
-
-// Undo gives back exactly the beds that there were before the pulse.
-pub fn undo_restores(trail: Trail, pulse: Pulse) -> Bool {
-  require pulse.vent < trail.end().width()
-
-  claim result
-
-  var tried = trail
-  tried.run(pulse)
-  tried.undo()
-  tried == trail
 }
