@@ -1,7 +1,8 @@
 // The state of the interface, and what the player can do to it. It knows nothing about the screen.
 part proofs/undo
 
-import ./game { Game, Hint }
+import ./game { Game }
+import ./hints { Hint, hint_for }
 import ./levels { Level, puzzle_at }
 import ./progress { Progress }
 import ./pulse { Pulse, Strength }
@@ -332,13 +333,13 @@ pub fn App.restart(edit self) {
 pub fn App.give_hint(edit self) {
   claim if (old @game).is_solved() { @game == old @game } else { @game.is_helped(old @game) }
   claim if not @game.is_solved() {
-    @notice == :hint(@game.hint()) and @aim == (@game.hint().pulse() else old @aim)
+    @notice == :hint(hint_for(@game)) and @aim == (hint_for(@game).pulse() else old @aim)
   }
 
   if @game.is_solved() { return @refuse(:solved) }
 
   @game.note_help()
-  hint = @game.hint()
+  hint = hint_for(@game)
   if hint.pulse() is some(pulse) { @aim_at(pulse.vent, pulse.strength) }
   @notice = :hint(hint)
 }

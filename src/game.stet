@@ -1,9 +1,7 @@
 // The play on one puzzle.
-part proofs/hidden_pulses, proofs/hints
+part restore, proofs/hidden_pulses
 
 import ./bed { Bed }
-import ./finish { Finish, begins_finish, can_finish, more_will_do, near_finish }
-import ./progress { Progress, SavedBest }
 import ./pulse { Pulse }
 import ./puzzle { Puzzle }
 import ./trail { Trail }
@@ -155,74 +153,6 @@ pub spec fn Game.is_helped(self, before: Game) -> Bool {
     and @best == before.best
 }
 
-pub type Hint = finish(Finish) | next_hidden(Pulse) | undo(Size)
-
-// The pulse that it says to send, if there is one.
-pub fn Hint.pulse(self) -> Pulse? {
-  match self {
-    :finish(finish) => finish.first
-    :next_hidden(pulse) => pulse
-    :undo(_) => none
-  }
-}
-
-// A near finish comes first, even on the trail of the hidden pulses.
-pub fn Game.hint(self) -> Hint {
-  require not @is_solved()
-
-  claim never panics except ["deep recursion"]
-  claim (result is :finish(_)) == can_finish(@puzzle, @played.beds, @played.pulses, 3)
-  claim match result {
-    :finish(finish) => near_finish(@puzzle, @played) == finish
-    :next_hidden(pulse) => @way_back() == WayBack { undos: 0, pulse }
-    :undo(count) if @way_back().undos > 0 => count == @way_back().undos
-    :undo(count) => count > 0 and @puzzle.refusal(@played, @way_back().pulse) == :earlier_bed(count)
-  }
-
-  claim if result.pulse() is some(pulse) { @counts(pulse) }
-
-  if near_finish(@puzzle, @played) is some(finish) { return :finish(finish) }
-
-  way = @way_back()
-  if way.undos > 0 { return :undo(way.undos) }
-
-  // If the player has already had the bed that the hidden pulse makes, undo is the way to it.
-  if @puzzle.refusal(@played, way.pulse) is some(:earlier_bed(undos)) { return :undo(undos) }
-  :next_hidden(way.pulse)
-}
-
-// How to rejoin the hidden pulses: take back `undos` pulses, and then send this one.
-data WayBack { undos: Size, pulse: Pulse }
-
-// Leads back to the latest of the player's beds that a hidden pulse was run on.
-fn Game.way_back(self) -> WayBack {
-  claim never panics
-  claim result.undos <= @played.pulses.size
-  claim any step in 0..@puzzle.hidden.pulses.size {
-    @puzzle.hidden.beds[step] == @played.beds[@played.pulses.size - result.undos]
-      and @puzzle.hidden.pulses[step] == result.pulse
-  }
-
-  // Where the hidden pulses go round in a circle, it skips the circle.
-  claim @puzzle.hidden.beds[..@puzzle.hidden.pulses.size].find_last_where(
-    known => known == @played.beds[@played.pulses.size - result.undos]
-  ) is some(step) and @puzzle.hidden.pulses[step] == result.pulse
-
-  // It never takes back more than it has to.
-  claim every later in @played.beds.size - result.undos..@played.beds.size {
-    every step in 0..@puzzle.hidden.pulses.size { @puzzle.hidden.beds[step] != @played.beds[later] }
-  }
-
-  hidden = @puzzle.hidden
-  for at, bed in reverse @played.beds {
-    if hidden.beds[..hidden.pulses.size].find_last_where(known => known == bed) is some(step) {
-      return WayBack { undos: @played.pulses.size - at, pulse: hidden.pulses[step] }
-    }
-  }
-
-  panic("both trails start from the same bed")
-}
-
 pub const max_stars = 3
 
 // Three for par or better, two for up to two pulses more, and one for any other solution.
@@ -232,40 +162,4 @@ pub fn stars_for(pulses: Size, par: Size) -> Size {
 
 pub fn Game.stars(self) -> Size {
   if @is_solved() { stars_for(@played.pulses.size, @puzzle.par()) } else { 0 }
-}
-
-pub fn Game.progress(self) -> Progress {
-  Progress {
-    played: @played.pulses,
-    is_solved: @is_solved(),
-    dropped: if @dropped is some(attempt) { attempt.pulses } else { [] },
-    best: @best.map(best => SavedBest { pulses: best.trail.pulses, had_help: best.had_help }),
-    has_had_help: @has_had_help,
-  }
-}
-
-// Plays the progress again on the puzzle. Returns none if no version could have saved it.
-pub fn Game.restore(puzzle: Puzzle, progress: Progress) -> Game? {
-  claim if result is some(game) { game.puzzle == puzzle and game.progress() == progress }
-
-  played = try puzzle.play(progress.played)
-  if puzzle.goal.is_met(played.end()) != progress.is_solved { return none }
-
-  var best: Best? = none
-  if progress.best is some(solution) {
-    trail = try puzzle.play(solution.pulses)
-    if not puzzle.goal.is_met(trail.end()) { return none }
-    if solution.had_help and not progress.has_had_help { return none }
-    best = Best { trail, had_help: solution.had_help }
-  }
-
-  var dropped: Trail? = none
-  if not progress.dropped.is_empty() {
-    attempt = try puzzle.play(progress.dropped)
-    if not (played.pulses.is_empty() and is_recorded(puzzle, attempt, best)) { return none }
-    dropped = attempt
-  }
-
-  if not is_recorded(puzzle, played, best) { return none }
-  Game { puzzle, played, dropped, best, has_had_help: progress.has_had_help }
 }

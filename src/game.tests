@@ -1,3 +1,4 @@
+import ./hints { hint_for }
 import ./levels { puzzle_at }
 import ./puzzle { Refusal }
 import ./samples { EarlyLevel, levels_with_circles }
@@ -49,10 +50,10 @@ test "hints lead to the goal after any pulses" (level: EarlyLevel, pulses: List<
   // A near finish can take three pulses, even where par is less.
   for _ in 0..max(game.puzzle.par(), 3) {
     if game.is_solved() { break }
-    var hint = game.hint()
+    var hint = hint_for(game)
     if hint is :undo(count) {
       for _ in 0..count { game.undo() }
-      hint = game.hint()
+      hint = hint_for(game)
     }
 
     game.fire(hint.pulse() else panic("it says to undo again"))
@@ -71,7 +72,9 @@ test "a game comes back from its progress" (level: EarlyLevel, steps: [Step; 12]
       :undo => game.undo()
       :restart => game.restart()
       :help => game.note_help()
-      :hint => if not game.is_solved() and game.hint().pulse() is some(pulse) { game.fire(pulse) }
+      :hint => if not game.is_solved() and hint_for(game).pulse() is some(pulse) {
+        game.fire(pulse)
+      }
     }
 
     expect Game.restore(game.puzzle, game.progress()) == game

@@ -1,5 +1,5 @@
 // Pulses that get nowhere: those that are refused, and the circles that count with a warning.
-import ../game { hints_keep_promise, hints_win }
+import ../hints { hints_keep_promise, hints_win }
 import ../grain { Grain }
 import ../player { Player }
 import ../pulse { Pulse }

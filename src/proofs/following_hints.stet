@@ -1,30 +1,36 @@
 // What a player who follows the hints can rely on.
-part of game
+part of hints
 
 // Does what the hint says.
-fn Game.follow_hint(edit self) {
-  require not @is_solved()
+fn follow_hint(edit game: Game) {
+  require not game.is_solved()
 
   claim succeeds
-  claim @hints_left() < (old self).hints_left()
-  claim if (old self).hints_left() <= 3 {
-    @hints_left() == (old self).hints_left() - 1
-      and @played.pulses.size == (old @played).pulses.size + 1
+  claim hints_left(game) < hints_left(old game)
+  claim if hints_left(old game) <= 3 {
+    hints_left(game) == hints_left(old game) - 1
+      and game.played.pulses.size == (old game.played).pulses.size + 1
   }
 
-  match @hint() {
-    :finish(finish) => @fire(finish.first)
-    :next_hidden(pulse) => @fire(pulse)
+  match hint_for(game) {
+    :finish(finish) => game.fire(finish.first)
+    :next_hidden(pulse) => game.fire(pulse)
     :undo(count) => for undone in 0..count {
-      invariant @played.is_rewound(old @played, (old @played).pulses.size - undone)
+      invariant game.played.is_rewound(old game.played, (old game.played).pulses.size - undone)
 
-      @undo()
+      game.undo()
     }
+  }
+
+  // Whether the next hidden pulse was sent or refused, the player now has the bed that it makes.
+  spec way = way_back(old game)
+  prove if way.undos == 0 and hint_for(old game) is not :finish(_) {
+    game.played.beds[game.played.pulses.size] == (old game).bed().after(way.pulse)
   }
 }
 
 // At most how many hints it takes to solve the puzzle. Up to three, it's exact.
-spec fn Game.hints_left(self) -> Int { hints_from(@puzzle, @played) }
+spec fn hints_left(game: Game) -> Int { hints_from(game.puzzle, game.played) }
 
 spec fn hints_from(puzzle: Puzzle, played: Trail) -> Int {
   claim result >= 0
@@ -55,9 +61,9 @@ pub fn hints_win(start: Game) -> Bool {
 
   var game = start
   while not game.is_solved() {
-    decreases game.hints_left()
+    decreases hints_left(game)
 
-    game.follow_hint()
+    follow_hint(edit game)
   }
 
   game.is_solved()
@@ -69,13 +75,13 @@ pub fn hints_keep_promise(start: Game) -> Bool {
 
   claim succeeds and result
 
-  :finish(promised) = start.hint() else return true
+  :finish(promised) = hint_for(start) else return true
   var game = start
   for sent in 0..promised.count {
-    invariant game.hints_left() == promised.count - sent
+    invariant hints_left(game) == promised.count - sent
 
     if game.is_solved() { return false }
-    game.follow_hint()
+    follow_hint(edit game)
   }
 
   game.is_solved() and game.played.pulses.size == start.played.pulses.size + promised.count
@@ -88,11 +94,11 @@ pub fn no_fewer_would_do(start: Game, pulses: [Pulse]) -> Bool {
 
   claim result
 
-  :finish(promised) = start.hint() else return true
+  :finish(promised) = hint_for(start) else return true
   if pulses.size >= promised.count { return true }
   var game = start
   for sent, pulse in pulses {
-    invariant game.hints_left() >= promised.count - sent
+    invariant hints_left(game) >= promised.count - sent
 
     game.fire(pulse) catch _ {}
   }
