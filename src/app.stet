@@ -8,6 +8,7 @@ import ./progress { Progress }
 import ./pulse { Pulse, Strength }
 import ./puzzle { Refusal }
 import ./replay { Control, Replay }
+import ./shelf { Shelf, is_reopened }
 
 pub type Notice =
   | welcome
@@ -42,20 +43,16 @@ pub type App {
   // True from when a damaged save is set aside until the player has had the chance to read of it.
   pub readonly has_damage_news: Bool = false,
   pub readonly is_saving: Bool = true,
-  // The other puzzles that have been opened, as they were left.
-  shelved: Map<Level, Frozen<Game>> = Map(),
-  // What was saved of the rest. Making them all at the start would take seconds.
-  unopened: Map<Level, Frozen<Progress>>,
+  // Every other puzzle that has been opened or saved.
+  shelf: Shelf,
 }
   claim @aim.vent < @game.played.start().width()
 
-  // Every game is of the puzzle that its number gives.
+  // The game is of the puzzle that its number gives.
   claim @game.puzzle == puzzle_at(@level)
-  claim every level, left in @shelved { left.puzzle == puzzle_at(level) }
 
   // No puzzle is in two places, so none is counted twice.
-  claim not @shelved.has(@level) and not @unopened.has(@level)
-  claim every level, _ in @shelved { not @unopened.has(level) }
+  claim not @shelf.entries.has(@level)
 
   // A pulse that's on show is one of this game's.
   claim match @mode {
@@ -83,9 +80,7 @@ pub type App {
 
   // Whatever the player does, the puzzles that they aren't playing stay as they were left.
   claim every method except [change_puzzle, open_puzzle, take_up] {
-    @level == old @level
-      and identical(@shelved, old @shelved)
-      and identical(@unopened, old @unopened)
+    @level == old @level and identical(@shelf, old @shelf)
   }
 
   // Whatever the player does, no opened puzzle's best is lost or gets worse.
@@ -99,55 +94,36 @@ pub type App {
 
 // The game of the puzzle with this number, if that has been opened.
 pub spec fn App.game_at(self, level: Level) -> Game? {
-  if level == @level { @game } else { @shelved.get(level)?.value }
+  if level == @level { @game } else { @shelf.game_at(level) }
 }
 
 // The puzzles that the player may have made progress on.
-pub fn App.known_levels(self) -> List<Level> { @unopened.keys() + @shelved.keys() + [@level] }
+pub fn App.known_levels(self) -> List<Level> { @shelf.entries.keys() + [@level] }
+
+// Returns none if that puzzle hasn't been opened since the program started.
+pub fn App.opened_game(self, level: Level) -> read Game? {
+  claim result == @game_at(level)
+
+  if level == @level { @game } else { @shelf.opened_game(level) }
+}
 
 pub fn App.progress_at(self, level: Level) -> Progress {
   claim if @game_at(level) is some(game) { result == game.progress() }
 
-  if level == @level { return @game.progress() }
-  if @shelved.get(level) is some(left) { return left.progress() }
-  @unopened.get(level)?.value else Progress {}
+  @opened_game(level)?.progress() else @shelf.unopened_save(level) else Progress {}
 }
 
-// True if no player could have made this progress. That can only be told of an opened puzzle.
-pub fn App.finds_impossible(self, level: Level, progress: Progress) -> Bool {
-  if level == @level { return Game.restore(@game.puzzle, progress) is none }
-  @shelved.get(level) is some(left) and Game.restore(left.puzzle, progress) is none
-}
-
-pub fn App.new(level: Level, take saved: Map<Level, Frozen<Progress>> = Map()) -> App {
-  claim result.level == level and is_reopened(result.game, (old saved).get(level)?.value)
-  claim every other: Level {
-    other == level or result.unopened.get(other) == (old saved).get(other)
-  }
-
-  game = reopen(level, saved.swap_remove(level)?.value)
-  notice: Notice? = if game.is_solved() { none } else { :welcome }
-  App { level, aim: first_aim(game), game, notice, unopened: saved }
-}
-
-fn reopen(level: Level, saved: Progress?) -> Game {
-  claim result.puzzle == puzzle_at(level) and is_reopened(result, saved)
-
-  puzzle = puzzle_at(level)
-  if saved is some(progress) and Game.restore(puzzle, progress) is some(game) { return game }
-  Game(puzzle)
-}
-
-// True if it's the game that was saved. If no game could have left that save, it has to be new.
-spec fn is_reopened(game: Game, saved: Progress?) -> Bool {
-  if saved is some(progress) and Game.restore(game.puzzle, progress) is some(restored) {
-    game == restored
+pub fn App.new(level: Level, take shelf: Shelf) -> App {
+  claim result.level == level and result.shelf.keeps_all_but(level, old shelf)
+  claim if (old shelf).game_at(level) is some(left) {
+    result.game == left
   } else {
-    game.played.pulses.is_empty()
-      and game.dropped is none
-      and game.best is none
-      and not game.has_had_help
+    is_reopened(result.game, (old shelf).save_at(level))
   }
+
+  game = shelf.take_out(level)
+  notice: Notice? = if game.is_solved() { none } else { :welcome }
+  App { level, aim: first_aim(game), game, notice, shelf }
 }
 
 fn first_aim(game: Game) -> Pulse { Pulse { vent: game.bed().width() / 2, strength: 1 } }
@@ -165,11 +141,11 @@ pub fn App.dismiss(edit self) {
 
 // Takes a save that couldn't be read at the start, unless its puzzle has begun without it.
 pub fn App.take_up(edit self, level: Level, progress: Progress) {
-  claim @level == old @level and @game == old @game and identical(@shelved, old @shelved)
-  claim every other, saved in old @unopened { @unopened.get(other) == saved }
+  claim @level == old @level and @game == old @game
+  claim every other: Level { @game_at(other) == (old self).game_at(other) }
+  claim every other, entry in old @shelf.entries { @shelf.entries.get(other) == entry }
 
-  if level == @level or @shelved.has(level) or @unopened.has(level) { return }
-  @unopened[level] = Frozen.of(progress)
+  if @opened_game(level) is none { @shelf.add_save(level, progress) }
 }
 
 pub fn App.report_saving(edit self, is_saving: Bool) {
@@ -354,9 +330,7 @@ pub fn App.change_puzzle(edit self, offset: Int) {
     if (old self).game_at(level) is some(left) { @game_at(level) == left }
   }
 
-  claim if (old self).game_at(@level) is none {
-    is_reopened(@game, (old @unopened).get(@level)?.value)
-  }
+  claim if (old self).game_at(@level) is none { is_reopened(@game, (old @shelf).save_at(@level)) }
 
   number = @level.checked_add(offset) else return
   @open_puzzle(Level.of(number) else return)
@@ -368,17 +342,14 @@ pub fn App.open_puzzle(edit self, level: Level) {
     if (old self).game_at(other) is some(left) { @game_at(other) == left }
   }
 
-  claim if (old self).game_at(level) is none {
-    is_reopened(@game, (old @unopened).get(level)?.value)
-  }
+  claim if (old self).game_at(level) is none { is_reopened(@game, (old @shelf).save_at(level)) }
 
   claim every other: Level {
-    other == level or @unopened.get(other) == (old @unopened).get(other)
+    other == level or @shelf.save_at(other) == (old @shelf).save_at(other)
   }
 
-  @shelved[@level] = Frozen.of(@game)
-  saved = @unopened.swap_remove(level)?.value
-  @game = if @shelved.swap_remove(level) is some(left) { left } else { reopen(level, saved) }
+  @shelf.put_back(@level, @game)
+  @game = @shelf.take_out(level)
   if level != @level { @notice = none }
   @level = level
   @mode = :aiming

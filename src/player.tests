@@ -6,6 +6,7 @@ import ./levels { Level }
 import ./progress { Progress }
 import ./pulse { Pulse }
 import ./screen_text { message_on }
+import ./shelf { Shelf }
 import ./sight { moving, spring_on, still, ticks_on }
 import ./story { story, ticks_for }
 import ./typing { escape, keys_to_aim, keys_to_send, pulses_of, right }
@@ -13,19 +14,20 @@ import ./view { show }
 
 pub data Player { app: App, session: ui.Session }
 
-pub fn Player.new(level: Int = 1, take saved: Map<Level, Frozen<Progress>> = Map()) -> Player {
-  Player { app: App(level, saved), session: ui.Session((80, 24)) }
+pub fn Player.new(level: Int = 1, saves: [(Level, Progress)] = []) -> Player {
+  var shelf = Shelf()
+  for (number, progress) in saves { shelf.add_save(number, progress) }
+  Player { app: App(level, shelf), session: ui.Session((80, 24)) }
 }
 
 // Starts from a save of these pulses, which an earlier version may have counted.
 pub fn Player.with_played(level: Level, played: [Pulse]) -> Player {
-  saved = Map.of_pairs([(level, Frozen.of(Progress { played }))])
-  Player(level, saved)
+  Player(level, [(level, Progress { played })])
 }
 
 // Starts again from nothing but the progress on each puzzle.
 pub fn Player.reopen(edit self) {
-  saved = Map.of(@app.known_levels(), level => (level, Frozen.of(@app.progress_at(level))))
+  saved = @app.known_levels().map(level => (level, @app.progress_at(level)))
   self = Player(@app.level, saved)
 }
 

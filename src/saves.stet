@@ -9,6 +9,7 @@ import ./game { Game }
 import ./levels { Level }
 import ./progress { Progress }
 import ./save_format
+import ./shelf { Shelf }
 
 // Each event copies the program's state, and a lock can't be copied, so it's held apart.
 pub shared port FolderLock = LockHolder { hold }
@@ -92,13 +93,13 @@ fn Saves.last_open(self) -> Level? {
 }
 
 // Returns the saves that are intact. The others stay pending.
-fn Saves.load(edit self) -> Map<Level, Frozen<Progress>> {
-  var loaded = Map<Level, Frozen<Progress>>()
+fn Saves.load(edit self) -> Shelf {
+  var loaded = Shelf()
   folder = @folder else return loaded
   for level in saved_levels(folder) catch _ { [] } {
     contents = read_file(folder, puzzle_name(level)) catch _ { none }
     if contents is some(saved) and save_format.decode(level, saved) is some(progress) {
-      loaded[level] = Frozen.of(progress)
+      loaded.add_save(level, progress)
       @own[level] = Frozen.of([progress])
       @pending.swap_remove(level)
     }
@@ -158,7 +159,7 @@ fn Saves.save_puzzle(edit self, edit app: App, folder: Path, level: Level) {
   name = puzzle_name(level)
   var before = Progress {}
   if read_file(folder, name) is some(contents) {
-    if save_format.decode(level, contents) is some(held) and not app.finds_impossible(level, held) {
+    if save_format.decode(level, contents) is some(held) and not is_impossible(app, level, held) {
       app.take_up(level, held)
       if not (@may_replace(level, held) or held == app.progress_at(level)) { fail NotLoaded {} }
       before = held
@@ -174,6 +175,11 @@ fn Saves.save_puzzle(edit self, edit app: App, folder: Path, level: Level) {
   }
 
   @own[level] = Frozen.of([now])
+}
+
+// True if no game could have left this progress. That can only be told of an opened puzzle.
+fn is_impossible(app: App, level: Level, progress: Progress) -> Bool {
+  app.opened_game(level) is some(game) and Game.restore(game.puzzle, progress) is none
 }
 
 fn Saves.may_replace(self, level: Level, held: Progress) -> Bool {

@@ -13,7 +13,7 @@ pub fn starting_again_restores(app: App) -> Bool {
   proof progress_restores(app.game)
   contents = save_format.encode(app.level, app.progress_at(app.level))
   progress = save_format.decode(app.level, contents) else return false
-  var saved = Map<Level, Frozen<Progress>>()
-  saved[app.level] = Frozen.of(progress)
+  var saved = Shelf()
+  saved.add_save(app.level, progress)
   App(app.level, saved).game == app.game
 }

@@ -93,8 +93,8 @@ test "the fullest rows fit, however long their numbers" {
   count = each(1, 1000)
   pulse = Pulse { vent: 0, strength: 1 }
   best = SavedBest { pulses: List.filled(count, pulse), had_help: true }
-  progress = Frozen.of(Progress { played: [pulse], best, has_had_help: true })
-  saved = Map.of_pairs(List.filled_by(15, at => (Level(last - at), progress)))
+  progress = Progress { played: [pulse], best, has_had_help: true }
+  saved = List.filled_by(15, at => (Level(last - at), progress))
   var player = Player(last + 1, saved)
   rows = rows_on(player.press("l{up}"))
   expect rows.size == 15 and rows.all(row => row.ends_with(", in progress"))

@@ -1,5 +1,4 @@
 // Undoing and starting over.
-import ../app { App }
 import ../player { Player }
 import ../sketch { bed_of }
 import ../typing { escape, up }
@@ -12,11 +11,11 @@ test "Space sends a pulse, u takes it back, and x takes back all" {
   _ = player.press("u")
   expect player.app.game.bed() == bed_of("c|ScSS|c")
   _ = player.press("  x")
-  expect player.app.game.played == App(1).game.played
+  expect player.app.game.played == Player().app.game.played
 
   // The first u brings back the three pulses, and the last has nothing left to take back.
   _ = player.press("uuuuu")
-  expect player.app.game == App(1).game
+  expect player.app.game == Player().app.game
 }
 
 test "u brings back a solved puzzle after x, even twice and with a visit to another" {
