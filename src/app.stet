@@ -2,46 +2,22 @@
 part proofs/undo
 
 import ./game { Game }
-import ./hints { Hint, hint_for }
+import ./hints { hint_for }
 import ./levels { Level, puzzle_at }
+import ./messages { Messages }
 import ./progress { Progress }
 import ./pulse { Pulse, Strength }
-import ./puzzle { Refusal }
 import ./replay { Control, Replay }
 import ./shelf { Shelf, is_reopened }
-
-pub type Notice =
-  | welcome
-  | refused(Refusal)
-  // The last pulse was counted, though it made a bed that the attempt had already had.
-  | circled(undos: Size)
-  | nothing_to_replay
-  | no_best_to_replay
-  | started_over
-  | hint(Hint)
-  | new_best
-
-// Whose pulses a replay shows.
-pub type Source = played | hidden | best
-
-pub type Mode =
-  | aiming
-  // The pulse that was just sent is on show. It's already part of the game.
-  | settling(Replay)
-  | replaying(Replay, Source)
-  | reading_rules
-  | in_list(selected: Level)
+import ./mode
 
 pub type App {
   pub readonly level: Level,
   pub readonly game: Game,
-  pub readonly mode: Mode = :aiming,
+  pub readonly mode: mode.Mode = :aiming,
   // The pulse that would be sent next.
   pub readonly aim: Pulse,
-  // The answer to the player's last key, if it needed one.
-  pub readonly notice: Notice? = :welcome,
-  // True from when a damaged save is set aside until the player has had the chance to read of it.
-  pub readonly has_damage_news: Bool = false,
+  pub readonly messages: Messages,
   pub readonly is_saving: Bool = true,
   // Every other puzzle that has been opened or saved.
   shelf: Shelf,
@@ -63,19 +39,23 @@ pub type App {
   }
 
   // A warning of a circle never outlasts the bed and the count that it's true of.
-  claim if @notice is some(:circled(undos)) { undos > 0 and undos == @game.played.circle_size() }
+  claim if @messages.unread.first() is some(:circled(undos)) {
+    undos > 0 and undos == @game.played.circle_size()
+  }
 
   // A new best is announced only on its solution, and no action that stays there takes that away.
-  claim if @notice == :new_best { @game.best is some(best) and best.trail == @game.played }
+  claim if @messages.has(:new_best) { @game.best is some(best) and best.trail == @game.played }
   claim every method except [dismiss] {
-    if old @notice == :new_best and @level == old @level and @game.played == old @game.played {
-      @notice == :new_best
+    if (old @messages).has(:new_best)
+        and @level == old @level
+        and @game.played == old @game.played {
+      @messages.has(:new_best)
     }
   }
 
   // No action or other message takes away the news of a damaged save.
   claim every method except [dismiss] {
-    if old @has_damage_news { @has_damage_news }
+    if (old @messages).has(:damaged_save) { @messages.has(:damaged_save) }
   }
 
   // Whatever the player does, the puzzles that they aren't playing stay as they were left.
@@ -122,20 +102,18 @@ pub fn App.new(level: Level, take shelf: Shelf) -> App {
   }
 
   game = shelf.take_out(level)
-  notice: Notice? = if game.is_solved() { none } else { :welcome }
-  App { level, aim: first_aim(game), game, notice, shelf }
+  var messages = Messages()
+  if not game.is_solved() { messages.add(:welcome) }
+  App { level, aim: first_aim(game), game, messages, shelf }
 }
 
 fn first_aim(game: Game) -> Pulse { Pulse { vent: game.bed().width() / 2, strength: 1 } }
 
-// Clears away what the last key left on the screen, so that the player never has to wait. A notice
-// shows only while they're aiming, so one that they haven't yet had the chance to read stays.
+// Clears away what the last key left on the screen, so that the player never has to wait.
 pub fn App.dismiss(edit self) {
   claim @game == old @game
-  claim (old @mode) is :aiming or @notice == old @notice
 
-  if @mode is :aiming { @notice = none }
-  if @mode is :aiming | :replaying(_, _) { @has_damage_news = false }
+  @messages.mark_read(@mode)
   if @mode is :settling(_) { @mode = :aiming }
 }
 
@@ -157,8 +135,7 @@ pub fn App.report_saving(edit self, is_saving: Bool) {
 pub fn App.report_damage(edit self) {
   claim @game == old @game
 
-  @has_damage_news = true
-  if @notice == :welcome { @notice = none }
+  @messages.add(:damaged_save)
 }
 
 // How long each shot stays on the screen, or none if nothing is moving.
@@ -179,7 +156,7 @@ pub fn App.tick(edit self) {
 }
 
 // The player's replay opens at their latest pulse, and the others at their first.
-pub fn App.open_replay(edit self, source: Source) {
+pub fn App.open_replay(edit self, source: mode.Source) {
   claim if source is :hidden { @game.is_helped(old @game) } else { @game == old @game }
   claim match source {
     :played => @game.played.pulses.is_empty()
@@ -189,7 +166,7 @@ pub fn App.open_replay(edit self, source: Source) {
   }
 
   match source {
-    :played if @game.played.pulses.is_empty() => @notice = :nothing_to_replay
+    :played if @game.played.pulses.is_empty() => @messages.add(:nothing_to_replay)
     :played => @mode = :replaying(Replay.of_last(@game.played), source)
     :hidden => {
       @game.note_help()
@@ -198,7 +175,7 @@ pub fn App.open_replay(edit self, source: Source) {
     :best => if @game.best is some(best) {
       @mode = :replaying(Replay(best.trail, 0), source)
     } else {
-      @notice = :no_best_to_replay
+      @messages.add(:no_best_to_replay)
     }
   }
 }
@@ -256,29 +233,27 @@ pub fn App.aim_at(edit self, vent: Int, strength: Int) {
 
 pub fn App.fire(edit self) {
   claim if (old @game).puzzle.refusal(old @game.played, old @aim) is some(refusal) {
-    identical(self, App { ..old self, notice: @notice })
-      and (old @notice == :new_best or @notice == :refused(refusal))
+    identical(self, App { ..old self, messages: @messages })
+      and ((old @messages).has(:new_best) or @messages.has(:refused(refusal)))
+      and @messages.has(:damaged_save) == (old @messages).has(:damaged_save)
   } else {
     @game.played.pulses == old @game.played.pulses + [old @aim]
       and @game.bed() == (old @game).bed().after(old @aim)
       and @mode is :settling(replay)
       and replay.index == (old @game).played.pulses.size
-      and @notice is none | some(:new_best | :circled(_))
-      and (@notice is some(:circled(_))) == (old @game).played.beds.has(@game.bed())
+      and @messages.unread.all(message => message is :new_best | :circled(_) | :damaged_save)
+      and @messages.unread.any(message => message is :circled(_))
+        == (old @game).played.beds.has(@game.bed())
   }
 
   earlier = @game.best
-  @game.fire(@aim) catch refusal { return @refuse(refusal) }
+  @game.fire(@aim) catch refusal { return @messages.add(:refused(refusal)) }
 
   undos = @game.played.circle_size()
   is_new_best = earlier is not none and @game.best != earlier
-  @notice = if undos > 0 { :circled(undos) } else if is_new_best { :new_best } else { none }
+  @messages.leave_bed()
+  if undos > 0 { @messages.add(:circled(undos)) } else if is_new_best { @messages.add(:new_best) }
   @mode = :settling(Replay.of_last(@game.played))
-}
-
-// "New best!" is still here only if this key skipped its pulse, so the player has yet to read it.
-fn App.refuse(edit self, refusal: Refusal) {
-  if @notice != :new_best { @notice = :refused(refusal) }
 }
 
 pub fn App.undo(edit self) {
@@ -287,7 +262,7 @@ pub fn App.undo(edit self) {
 
   @game.undo()
   @mode = :aiming
-  @notice = none
+  @messages.leave_bed()
 }
 
 pub fn App.restart(edit self) {
@@ -302,22 +277,23 @@ pub fn App.restart(edit self) {
   if @game.played.pulses.is_empty() { return }
   @game.restart()
   @mode = :aiming
-  @notice = :started_over
+  @messages.leave_bed()
+  @messages.add(:started_over)
 }
 
 // Aims the pulse to send next, or says how many to undo.
 pub fn App.give_hint(edit self) {
   claim if (old @game).is_solved() { @game == old @game } else { @game.is_helped(old @game) }
   claim if not @game.is_solved() {
-    @notice == :hint(hint_for(@game)) and @aim == (hint_for(@game).pulse() else old @aim)
+    @messages.has(:hint(hint_for(@game))) and @aim == (hint_for(@game).pulse() else old @aim)
   }
 
-  if @game.is_solved() { return @refuse(:solved) }
+  if @game.is_solved() { return @messages.add(:refused(:solved)) }
 
   @game.note_help()
   hint = hint_for(@game)
   if hint.pulse() is some(pulse) { @aim_at(pulse.vent, pulse.strength) }
-  @notice = :hint(hint)
+  @messages.add(:hint(hint))
 }
 
 // Goes this many puzzles forward or back, if there's a puzzle there.
@@ -350,7 +326,7 @@ pub fn App.open_puzzle(edit self, level: Level) {
 
   @shelf.put_back(@level, @game)
   @game = @shelf.take_out(level)
-  if level != @level { @notice = none }
+  if level != @level { @messages.leave_bed() }
   @level = level
   @mode = :aiming
   @aim = first_aim(@game)

@@ -9,7 +9,7 @@ import ./screen_text { message_on, rows_on }
 import ./sight { aimed, spring_on }
 import ./typing { down, escape, keys_to_send_all, left, right, up }
 
-const set_aside_notice = "A damaged save was set aside."
+const damage_message = "A damaged save was set aside."
 
 fn on_machine(variables: [Str] = ["XDG_STATE_HOME=/state"], scene: fn()) {
   scenarios.run(
@@ -296,13 +296,13 @@ test "damaged saves are set aside, and never over earlier ones" with scenarios {
       for name in ["open", "puzzle-2"] { write_file("/state/sand/{name}", word) }
       window = Window("2")
       screen = window.press("")
-      expect screen.contains(set_aside_notice) and not screen.contains("Not saving")
+      expect screen.contains(damage_message) and not screen.contains("Not saving")
       expect spring_on(window.look()) == first_bed
 
       _ = window.send("2/1")
       again = window.reopen()
       expect again.contains("Puzzle 2:") and again.contains("Pulses 1 ")
-      expect not again.contains(set_aside_notice)
+      expect not again.contains(damage_message)
     }
 
     window.quit()
@@ -318,7 +318,7 @@ test "a damaged save of another puzzle is found at the start, and costs only tha
     window.quit()
     write_file("/state/sand/puzzle-1", files()["/state/sand/puzzle-2"])
     window = Window()
-    expect window.press("").contains(set_aside_notice)
+    expect window.press("").contains(damage_message)
     expect window.press("l").contains("Solved 1   Stars 3")
     window.quit()
   })
@@ -339,7 +339,7 @@ test "a save that no player could have made is set aside, whatever its checksum"
     write_file("/state/sand/puzzle-2", forged)
     var window = Window(arguments)
     screen = window.press(keys)
-    expect screen.contains(set_aside_notice) and screen.contains("Pulses 0 ")
+    expect screen.contains(damage_message) and screen.contains("Pulses 0 ")
     expect not screen.contains("Best") and not screen.contains("Not saving")
     _ = window.send("4/3")
     expect window.reopen().contains("Pulses 1 ") and copies_of(forged) == 1
@@ -360,10 +360,10 @@ test "a damaged save is announced on the first screen that's large enough" with 
     window = Window.too_small()
     if enlarges { window.process.resize(80, 24) } else { _ = window.reopen() }
     screen = window.press("")
-    expect screen.contains(set_aside_notice) and not screen.contains("Not saving")
+    expect screen.contains(damage_message) and not screen.contains("Not saving")
     expect summary(screen) == "Puzzle 4: Pulses 0"
     expect copies_of("sand") == 1 and files().has("/state/sand/puzzle-4.damaged-1")
-    expect not window.reopen().contains(set_aside_notice)
+    expect not window.reopen().contains(damage_message)
     window.quit()
   })
 }
@@ -404,11 +404,11 @@ test "no runs in a small terminal cost the news of any damage" (damage: Damage, 
     }
 
     var window = Window()
-    expect window.press("").contains(set_aside_notice)
+    expect window.press("").contains(damage_message)
 
     // No earlier frame had the welcome in its place.
     expect not window.process.terminal_output().contains("Choose")
-    expect not window.reopen().contains(set_aside_notice)
+    expect not window.reopen().contains(damage_message)
     window.quit()
   })
 }
@@ -439,9 +439,9 @@ test "damage that any key finds is announced at once, beside that key's own news
     _ = window.send("4/1 4/1")
     for name in ["open", "puzzle-43"] { write_file("/state/sand/{name}", "sand") }
     screen = window.press(key)
-    expect screen.contains(set_aside_notice) and screen.contains(news)
+    expect screen.contains(damage_message) and screen.contains(news)
     expect screen.contains("q quit") and not screen.contains("…")
-    expect not window.press("{escape}1").contains(set_aside_notice)
+    expect not window.press("{escape}1").contains(damage_message)
     window.quit()
   })
 }
@@ -454,7 +454,7 @@ test "damage and a new best show together, and go together" with scenarios {
     _ = window.press(keys_to_send_all("2/4"))
     both = window.watch()
     expect both.lines()[19..22].map(line => line.trim())
-      == ["★ ★ ★  Solved in 1 pulse!", "New best!", set_aside_notice]
+      == ["★ ★ ★  Solved in 1 pulse!", "New best!", damage_message]
     neither = window.press(left)
     expect neither.lines()[19..22].map(line => line.trim())
       == ["★ ★ ★  Solved in 1 pulse!", "Press n for the next puzzle.", ""]
@@ -472,7 +472,7 @@ test "an earlier version's save opens with the pulses that got nowhere" with sce
     write_file("/state/sand/puzzle-4", save_format.encode(4, Progress { dropped: pulses, best }))
     var window = Window("4")
     screen = window.press("")
-    expect screen.contains("Best 3\n") and not screen.contains(set_aside_notice)
+    expect screen.contains("Best 3\n") and not screen.contains(damage_message)
     expect window.press("b").contains("Best pulse 1 of 3")
     _ = window.press("{escape}u")
     expect window.reopen().contains("★ ★ ☆  Solved in 3 pulses!")
@@ -507,7 +507,7 @@ test "a second copy leaves a damaged save where it is" with scenarios {
     write_file("/state/sand/puzzle-2", "sand")
     before = files()
     var second = Window("2")
-    expect not second.press("").contains(set_aside_notice) and files() == before
+    expect not second.press("").contains(damage_message) and files() == before
     first.quit()
     second.quit()
   })
@@ -643,7 +643,7 @@ test "a kill, a power cut or a failing disk costs at most what wasn't shown as s
     window.process.signal(:kill)
     window = Window()
     screen = window.press("")
-    expect not screen.contains(set_aside_notice) and not screen.contains("Not saving")
+    expect not screen.contains(damage_message) and not screen.contains("Not saving")
     expect changes[saved..typed + 1].any(((_, outcome)) => summary(screen) == outcome)
     list = window.press("l")
     expect list.contains("Solved 1   Stars 3")

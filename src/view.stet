@@ -1,17 +1,19 @@
 // What the screen shows, and what each key does.
 import extra/term_ui as ui
 import extra/tui { Frame, Run, Style }
-import ./app { App, Notice, Source }
+import ./app { App }
 import ./badges { best_count, star_row }
 import ./bed { Bed }
 import ./film { Phase }
 import ./game { Game }
 import ./levels { Level }
+import ./messages { Message }
 import ./paint
 import ./pulse { Pulse, max_strength }
 import ./puzzle_list
 import ./replay { Replay }
 import ./rules_page
+import ./mode
 
 const accent = Style { color: :cyan, bold: true }
 const gold = Style { color: :yellow, bold: true }
@@ -79,8 +81,8 @@ fn play_screen(app: App) {
     if not game.is_solved() { paint.aim(edit frame, game.bed(), app.aim) }
   })
 
-  // A second message takes the middle line.
-  has_room = app.notice is none or not app.has_damage_news
+  // The second line gives way if the messages need its row.
+  has_room = 2 + app.messages.shown_in(app.mode).size <= rows_under_spring
   ui.column(height: :fixed(rows_under_spring), () => {
     if game.is_solved() {
       stars_line(game)
@@ -90,8 +92,7 @@ fn play_screen(app: App) {
       if has_room { forecast_line(game.bed(), app.aim) }
     }
 
-    if app.notice is some(notice) { ui.label(notice_text(notice), style: gold, align: :center) }
-    damage_line(app)
+    message_lines(app)
   })
 
   play_key_lines()
@@ -102,7 +103,7 @@ fn settling_screen(app: App, replay: Replay) {
   moving_board(app, replay)
   ui.column(height: :fixed(rows_under_spring), () => {
     strength_line(replay.pulse())
-    damage_line(app)
+    message_lines(app)
   })
 
   play_key_lines()
@@ -153,7 +154,7 @@ fn play_keys(edit app: App) {
   if ui.is_pressed(:char('?')) { app.open_rules() }
 }
 
-fn replay_screen(app: App, replay: Replay, source: Source) {
+fn replay_screen(app: App, replay: Replay, source: mode.Source) {
   whose = match source {
     :played => "Your"
     :hidden => "Hidden"
@@ -165,7 +166,7 @@ fn replay_screen(app: App, replay: Replay, source: Source) {
   ui.column(height: :fixed(rows_under_spring), () => {
     strength_line(replay.pulse())
     ui.label(caption(replay.shot().phase), style: gold, align: :center)
-    damage_line(app)
+    message_lines(app)
   })
 
   key_line([
@@ -267,14 +268,14 @@ fn stars_line(game: Game) {
   ui.label("{stars} Solved in {count}!", style: gold, align: :center)
 }
 
-fn damage_line(app: App) {
-  if app.has_damage_news {
-    ui.label("A damaged save was set aside.", style: gold, align: :center)
+fn message_lines(app: App) {
+  for message in app.messages.shown_in(app.mode) {
+    ui.label(message_text(message), style: gold, align: :center)
   }
 }
 
-fn notice_text(notice: Notice) -> Text {
-  match notice {
+fn message_text(message: Message) -> Text {
+  match message {
     :welcome => "Choose a vent and a strength, and send a pulse. Press ? for the rules."
     :refused(:solved) => "The spring is at rest. To play this one again, press u or x."
     :refused(:nothing_to_lift) => "That would lift nothing, so it isn't counted."
@@ -290,6 +291,7 @@ fn notice_text(notice: Notice) -> Text {
       "You can finish in {finish.count.with_noun("pulse", "pulses")}. Press Space to send this one."
     :hint(:next_hidden(_)) => "That's the next hidden pulse. Press Space to send it."
     :hint(:undo(count)) => "The hidden pulses went another way. Undo {count} to rejoin them."
+    :damaged_save => "A damaged save was set aside."
   }
 }
 

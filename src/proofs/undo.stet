@@ -21,9 +21,9 @@ pub fn undo_reverses_pulse(app: App) -> Bool {
 pub fn refusal_keeps_promise(app: App) -> Bool {
   claim result
 
-  var tried = App { ..app, notice: none }
+  var tried = App { ..app, messages: Messages() }
   tried.fire()
-  some(:refused(:earlier_bed(undos))) = tried.notice else return true
+  some(:refused(:earlier_bed(undos))) = tried.messages.unread.first() else return true
   promised = app.game.bed().after(app.aim)
   for undone in 0..undos {
     invariant tried.game.played.is_rewound(app.game.played, app.game.played.pulses.size - undone)
@@ -43,10 +43,10 @@ pub fn circle_is_announced(app: App) -> Bool {
 
   claim result
 
-  var tried = App { ..app, notice: none }
+  var tried = App { ..app, messages: Messages() }
   tried.fire()
-  if tried.notice is some(:refused(_)) { return tried.game == app.game }
-  some(:circled(undos)) = tried.notice else return false
+  if tried.messages.unread.first() is some(:refused(_)) { return tried.game == app.game }
+  some(:circled(undos)) = tried.messages.unread.first() else return false
   promised = app.game.bed().after(app.aim)
   spec sent = tried.game.played
   for undone in 0..undos {

@@ -187,7 +187,7 @@ test "a warning goes back to the first time of several" {
 test "a pulse that skips a circle and makes a new bed doesn't get its warning" {
   var player = Player(1829)
   player.send("1/1 1/2")
-  expect player.app.notice == :circled(2)
+  expect player.app.messages.unread == [:circled(2)]
   expect player.press(" ").contains("Pulses 3 ") and message_on(player.watch()) == ""
 }
 

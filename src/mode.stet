@@ -1,0 +1,14 @@
+// What the player is looking at.
+import ./levels
+import ./replay
+
+// Whose pulses a replay shows.
+pub type Source = played | hidden | best
+
+pub type Mode =
+  | aiming
+  // The pulse that was just sent is on show. It's already part of the game.
+  | settling(replay.Replay)
+  | replaying(replay.Replay, Source)
+  | reading_rules
+  | in_list(selected: levels.Level)
