@@ -5,16 +5,33 @@ import ./game { Game }
 import ./hints { hint_for }
 import ./levels { Level, puzzle_at }
 import ./messages { Messages }
+import ./mode { Mode, Source }
 import ./progress { Progress }
 import ./pulse { Pulse, Strength }
 import ./replay { Control, Replay }
 import ./shelf { Shelf, is_reopened }
-import ./mode
+
+// What a key asks for.
+pub type Action =
+  | aim_at(vent: Int, strength: Int)
+  | fire
+  | undo
+  | restart
+  | give_hint
+  | open_replay(Source)
+  | control_replay(Control)
+  | open_rules
+  | open_list
+  | move_selection(offset: Int)
+  | resume
+  | change_puzzle(offset: Int)
+  | open_puzzle(Level)
+  | nothing
 
 pub type App {
   pub readonly level: Level,
   pub readonly game: Game,
-  pub readonly mode: mode.Mode = :aiming,
+  pub readonly mode: Mode = :aiming,
   // The pulse that would be sent next.
   pub readonly aim: Pulse,
   pub readonly messages: Messages,
@@ -45,21 +62,15 @@ pub type App {
 
   // A new best is announced only on its solution, and no action that stays there takes that away.
   claim if @messages.has(:new_best) { @game.best is some(best) and best.trail == @game.played }
-  claim every method except [dismiss] {
-    if (old @messages).has(:new_best)
-        and @level == old @level
-        and @game.played == old @game.played {
-      @messages.has(:new_best)
-    }
-  }
+  claim every method except [press] { @keeps_new_best_of(old self) }
 
   // No action or other message takes away the news of a damaged save.
-  claim every method except [dismiss] {
+  claim every method except [press] {
     if (old @messages).has(:damaged_save) { @messages.has(:damaged_save) }
   }
 
   // Whatever the player does, the puzzles that they aren't playing stay as they were left.
-  claim every method except [change_puzzle, open_puzzle, take_up] {
+  claim every method except [press, change_puzzle, open_puzzle, take_up] {
     @level == old @level and identical(@shelf, old @shelf)
   }
 
@@ -75,6 +86,12 @@ pub type App {
 // The game of the puzzle with this number, if that has been opened.
 pub spec fn App.game_at(self, level: Level) -> Game? {
   if level == @level { @game } else { @shelf.game_at(level) }
+}
+
+// True unless "New best!" has gone while the player is still on its solution.
+pub spec fn App.keeps_new_best_of(self, before: App) -> Bool {
+  is_same_attempt = @level == before.level and @game.played == before.game.played
+  @messages.has(:new_best) or not (is_same_attempt and before.messages.has(:new_best))
 }
 
 // The puzzles that the player may have made progress on.
@@ -108,14 +125,6 @@ pub fn App.new(level: Level, take shelf: Shelf) -> App {
 }
 
 fn first_aim(game: Game) -> Pulse { Pulse { vent: game.bed().width() / 2, strength: 1 } }
-
-// Clears away what the last key left on the screen, so that the player never has to wait.
-pub fn App.dismiss(edit self) {
-  claim @game == old @game
-
-  @messages.mark_read(@mode)
-  if @mode is :settling(_) { @mode = :aiming }
-}
 
 // Takes a save that couldn't be read at the start, unless its puzzle has begun without it.
 pub fn App.take_up(edit self, level: Level, progress: Progress) {
@@ -155,70 +164,49 @@ pub fn App.tick(edit self) {
   if @mode is :settling(replay) and replay.is_finished() { @mode = :aiming }
 }
 
-// The player's replay opens at their latest pulse, and the others at their first.
-pub fn App.open_replay(edit self, source: mode.Source) {
-  claim if source is :hidden { @game.is_helped(old @game) } else { @game == old @game }
-  claim match source {
-    :played => @game.played.pulses.is_empty()
-      or (@mode is :replaying(replay, :played) and replay.index == @game.played.pulses.size - 1)
-    :hidden => @mode is :replaying(replay, :hidden) and replay.index == 0
-    :best => @game.best is none or (@mode is :replaying(replay, :best) and replay.index == 0)
+// Every key comes through here, so an action finds only the messages that are still unread.
+pub fn App.press(edit self, action: Action) {
+  claim if action is :nothing { @game == old @game }
+  claim if action is :undo { @game.is_undone(old @game) }
+  claim if action is not :change_puzzle(_) | :open_puzzle(_) {
+    @level == old @level and identical(@shelf, old @shelf)
   }
 
-  match source {
-    :played if @game.played.pulses.is_empty() => @messages.add(:nothing_to_replay)
-    :played => @mode = :replaying(Replay.of_last(@game.played), source)
-    :hidden => {
-      @game.note_help()
-      @mode = :replaying(Replay(@game.puzzle.hidden, 0), source)
-    }
-    :best => if @game.best is some(best) {
-      @mode = :replaying(Replay(best.trail, 0), source)
-    } else {
-      @messages.add(:no_best_to_replay)
-    }
+  // Until "New best!" has been on the screen, it outlasts any key that stays on its solution.
+  claim if (old @mode) is not :aiming { @keeps_new_best_of(old self) }
+
+  // The news of a damaged save goes only from a screen on which it could be read.
+  claim if (old @messages).has(:damaged_save) and not @messages.has(:damaged_save) {
+    (old @mode) is :aiming | :replaying(_, _)
+  }
+
+  @messages.mark_read(@mode)
+  @skip_film()
+  match action {
+    :aim_at(vent, strength) => @aim_at(vent, strength)
+    :fire => @fire()
+    :undo => @undo()
+    :restart => @restart()
+    :give_hint => @give_hint()
+    :open_replay(source) => @open_replay(source)
+    :control_replay(control) => @control_replay(control)
+    :open_rules => @open_rules()
+    :open_list => @open_list()
+    :move_selection(offset) => @move_selection(offset)
+    :resume => @resume()
+    :change_puzzle(offset) => @change_puzzle(offset)
+    :open_puzzle(level) => @open_puzzle(level)
+    :nothing => {}
   }
 }
 
-pub fn App.control_replay(edit self, control: Control) {
-  claim @game == old @game
-  claim if (old @mode) is :replaying(before, _) and control is :skip(pulses) {
-    @mode is :replaying(replay, _) and replay.has_skipped(before, pulses)
-  }
-
-  if edit @mode is :replaying(replay, _) { replay.control(control) }
-}
-
-pub fn App.open_rules(edit self) {
-  claim @game == old @game
-
-  @mode = :reading_rules
-}
-
-pub fn App.open_list(edit self) {
-  claim @game == old @game and @mode == :in_list(@level)
-
-  @mode = :in_list(@level)
-}
-
-// Moves this many puzzles down or up the list, or as far as it goes.
-pub fn App.move_selection(edit self, offset: Int) {
-  claim @game == old @game
-  claim if (old @mode) is :in_list(before) {
-    @mode is :in_list(selected) and selected == max(1, min(before + offset, Int.max_value()))
-  }
-
-  if @mode is :in_list(selected) { @mode = :in_list(max(selected.saturating_add(offset), 1)) }
-}
-
-pub fn App.resume(edit self) {
-  claim @game == old @game
-
-  @mode = :aiming
+// The player never has to wait for a pulse to settle.
+fn App.skip_film(edit self) {
+  if @mode is :settling(_) { @mode = :aiming }
 }
 
 // A vent or a strength that doesn't exist is ignored.
-pub fn App.aim_at(edit self, vent: Int, strength: Int) {
+fn App.aim_at(edit self, vent: Int, strength: Int) {
   claim @game == old @game
   claim if 0 <= vent < @game.bed().width() and 1 <= strength <= 5 {
     @aim.vent == vent and @aim.strength == strength
@@ -231,7 +219,7 @@ pub fn App.aim_at(edit self, vent: Int, strength: Int) {
   }
 }
 
-pub fn App.fire(edit self) {
+fn App.fire(edit self) {
   claim if (old @game).puzzle.refusal(old @game.played, old @aim) is some(refusal) {
     identical(self, App { ..old self, messages: @messages })
       and ((old @messages).has(:new_best) or @messages.has(:refused(refusal)))
@@ -256,7 +244,7 @@ pub fn App.fire(edit self) {
   @mode = :settling(Replay.of_last(@game.played))
 }
 
-pub fn App.undo(edit self) {
+fn App.undo(edit self) {
   claim @game.puzzle == old @game.puzzle
   claim @game.is_undone(old @game)
 
@@ -265,7 +253,7 @@ pub fn App.undo(edit self) {
   @messages.leave_bed()
 }
 
-pub fn App.restart(edit self) {
+fn App.restart(edit self) {
   claim @game.puzzle == old @game.puzzle
   claim @game.played.is_rewound(old @game.played, 0)
   claim if (old @game).played.pulses.is_empty() {
@@ -282,7 +270,7 @@ pub fn App.restart(edit self) {
 }
 
 // Aims the pulse to send next, or says how many to undo.
-pub fn App.give_hint(edit self) {
+fn App.give_hint(edit self) {
   claim if (old @game).is_solved() { @game == old @game } else { @game.is_helped(old @game) }
   claim if not @game.is_solved() {
     @messages.has(:hint(hint_for(@game))) and @aim == (hint_for(@game).pulse() else old @aim)
@@ -296,8 +284,70 @@ pub fn App.give_hint(edit self) {
   @messages.add(:hint(hint))
 }
 
+// The player's replay opens at their latest pulse, and the others at their first.
+fn App.open_replay(edit self, source: Source) {
+  claim if source is :hidden { @game.is_helped(old @game) } else { @game == old @game }
+  claim match source {
+    :played => @game.played.pulses.is_empty()
+      or (@mode is :replaying(replay, :played) and replay.index == @game.played.pulses.size - 1)
+    :hidden => @mode is :replaying(replay, :hidden) and replay.index == 0
+    :best => @game.best is none or (@mode is :replaying(replay, :best) and replay.index == 0)
+  }
+
+  match source {
+    :played if @game.played.pulses.is_empty() => @messages.add(:nothing_to_replay)
+    :played => @mode = :replaying(Replay.of_last(@game.played), source)
+    :hidden => {
+      @game.note_help()
+      @mode = :replaying(Replay(@game.puzzle.hidden, 0), source)
+    }
+    :best => if @game.best is some(best) {
+      @mode = :replaying(Replay(best.trail, 0), source)
+    } else {
+      @messages.add(:no_best_to_replay)
+    }
+  }
+}
+
+fn App.control_replay(edit self, control: Control) {
+  claim @game == old @game
+  claim if (old @mode) is :replaying(before, _) and control is :skip(pulses) {
+    @mode is :replaying(replay, _) and replay.has_skipped(before, pulses)
+  }
+
+  if edit @mode is :replaying(replay, _) { replay.control(control) }
+}
+
+fn App.open_rules(edit self) {
+  claim @game == old @game
+
+  @mode = :reading_rules
+}
+
+fn App.open_list(edit self) {
+  claim @game == old @game and @mode == :in_list(@level)
+
+  @mode = :in_list(@level)
+}
+
+// Moves this many puzzles down or up the list, or as far as it goes.
+fn App.move_selection(edit self, offset: Int) {
+  claim @game == old @game
+  claim if (old @mode) is :in_list(before) {
+    @mode is :in_list(selected) and selected == max(1, min(before + offset, Int.max_value()))
+  }
+
+  if @mode is :in_list(selected) { @mode = :in_list(max(selected.saturating_add(offset), 1)) }
+}
+
+fn App.resume(edit self) {
+  claim @game == old @game
+
+  @mode = :aiming
+}
+
 // Goes this many puzzles forward or back, if there's a puzzle there.
-pub fn App.change_puzzle(edit self, offset: Int) {
+fn App.change_puzzle(edit self, offset: Int) {
   claim @level
     == if 1 <= old @level + offset <= Int.max_value() { old @level + offset } else { old @level }
 
@@ -312,7 +362,7 @@ pub fn App.change_puzzle(edit self, offset: Int) {
   @open_puzzle(Level.of(number) else return)
 }
 
-pub fn App.open_puzzle(edit self, level: Level) {
+fn App.open_puzzle(edit self, level: Level) {
   claim @level == level
   claim every other: Level {
     if (old self).game_at(other) is some(left) { @game_at(other) == left }

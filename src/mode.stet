@@ -1,6 +1,6 @@
 // What the player is looking at.
-import ./levels
-import ./replay
+import ./levels { Level }
+import ./replay { Replay }
 
 // Whose pulses a replay shows.
 pub type Source = played | hidden | best
@@ -8,7 +8,7 @@ pub type Source = played | hidden | best
 pub type Mode =
   | aiming
   // The pulse that was just sent is on show. It's already part of the game.
-  | settling(replay.Replay)
-  | replaying(replay.Replay, Source)
+  | settling(Replay)
+  | replaying(Replay, Source)
   | reading_rules
-  | in_list(selected: levels.Level)
+  | in_list(selected: Level)

@@ -1,4 +1,4 @@
-// What the screen shows, and what each key does.
+// What the screen shows.
 import extra/term_ui as ui
 import extra/tui { Frame, Run, Style }
 import ./app { App }
@@ -6,14 +6,15 @@ import ./badges { best_count, star_row }
 import ./bed { Bed }
 import ./film { Phase }
 import ./game { Game }
+import ./keys { action_for }
 import ./levels { Level }
 import ./messages { Message }
+import ./mode { Source }
 import ./paint
 import ./pulse { Pulse, max_strength }
 import ./puzzle_list
 import ./replay { Replay }
 import ./rules_page
-import ./mode
 
 const accent = Style { color: :cyan, bold: true }
 const gold = Style { color: :yellow, bold: true }
@@ -44,9 +45,9 @@ pub fn show(edit app: App, before_drawing: fn(edit App)) {
 }
 
 fn show_game(edit app: App) {
-  ui.intercept_keys(_ => {
-    app.dismiss()
-    false
+  ui.intercept_keys(event => {
+    app.press(action_for(event, app))
+    false  // The key is passed on, so that q and Ctrl-C still work.
   })
 
   if is_shot_over(app) { app.tick() }
@@ -56,13 +57,6 @@ fn show_game(edit app: App) {
     :replaying(replay, source) => replay_screen(app, replay, source)
     :reading_rules => rules_screen(app)
     :in_list(selected) => list_screen(app, selected)
-  }
-
-  match app.mode {
-    :aiming | :settling(_) => play_keys(edit app)
-    :replaying(_, _) => replay_keys(edit app)
-    :reading_rules => rules_keys(edit app)
-    :in_list(selected) => list_keys(edit app, selected)
   }
 }
 
@@ -131,30 +125,7 @@ fn play_key_lines() {
   ])
 }
 
-fn play_keys(edit app: App) {
-  Pulse { vent, strength } = app.aim
-  if ui.is_pressed(:left) { app.aim_at(vent - 1, strength) }
-  if ui.is_pressed(:right) { app.aim_at(vent + 1, strength) }
-  if ui.is_pressed(:up) { app.aim_at(vent, strength + 1) }
-  if ui.is_pressed(:down) { app.aim_at(vent, strength - 1) }
-  for at, digit in "123456789".char_list() {
-    if ui.is_pressed(:char(digit)) { app.aim_at(at, strength) }
-  }
-
-  if ui.is_pressed(:char(' ')) or ui.is_pressed(:enter) { app.fire() }
-  if ui.is_pressed(:char('u')) { app.undo() }
-  if ui.is_pressed(:char('x')) { app.restart() }
-  if ui.is_pressed(:char('n')) { app.change_puzzle(1) }
-  if ui.is_pressed(:char('p')) { app.change_puzzle(-1) }
-  if ui.is_pressed(:char('l')) { app.open_list() }
-  if ui.is_pressed(:char('r')) { app.open_replay(:played) }
-  if ui.is_pressed(:char('b')) { app.open_replay(:best) }
-  if ui.is_pressed(:char('h')) { app.give_hint() }
-  if ui.is_pressed(:char('s')) { app.open_replay(:hidden) }
-  if ui.is_pressed(:char('?')) { app.open_rules() }
-}
-
-fn replay_screen(app: App, replay: Replay, source: mode.Source) {
+fn replay_screen(app: App, replay: Replay, source: Source) {
   whose = match source {
     :played => "Your"
     :hidden => "Hidden"
@@ -177,24 +148,10 @@ fn replay_screen(app: App, replay: Replay, source: mode.Source) {
   key_line([("r", "again")] + leaving_keys)
 }
 
-fn replay_keys(edit app: App) {
-  if ui.is_pressed(:left) { app.control_replay(:step_back) }
-  if ui.is_pressed(:right) { app.control_replay(:step_forward) }
-  if ui.is_pressed(:up) { app.control_replay(:skip(-1)) }
-  if ui.is_pressed(:down) { app.control_replay(:skip(1)) }
-  if ui.is_pressed(:char('r')) { app.control_replay(:skip(0)) }
-  if ui.is_pressed(:char(' ')) { app.control_replay(:play_or_pause) }
-  if ui.is_pressed(:escape) or ui.is_pressed(:enter) { app.resume() }
-}
-
 fn rules_screen(app: App) {
   heading(app, "Rules")
   rules_page.page()
   key_line(leaving_keys)
-}
-
-fn rules_keys(edit app: App) {
-  if ui.is_pressed(:escape) or ui.is_pressed(:enter) or ui.is_pressed(:char('?')) { app.resume() }
 }
 
 fn list_screen(app: App, selected: Level) {
@@ -205,15 +162,6 @@ fn list_screen(app: App, selected: Level) {
 
   key_line([("↑↓", "select"), ("←→", "page"), ("Enter", "open")])
   key_line(leaving_keys)
-}
-
-fn list_keys(edit app: App, selected: Level) {
-  if ui.is_pressed(:up) { app.move_selection(-1) }
-  if ui.is_pressed(:down) { app.move_selection(1) }
-  if ui.is_pressed(:left) { app.move_selection(-puzzle_list.page_size) }
-  if ui.is_pressed(:right) { app.move_selection(puzzle_list.page_size) }
-  if ui.is_pressed(:enter) { app.open_puzzle(selected) }
-  if ui.is_pressed(:escape) { app.resume() }
 }
 
 fn caption(phase: Phase) -> Text {

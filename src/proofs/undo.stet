@@ -9,8 +9,7 @@ pub fn undo_reverses_pulse(app: App) -> Bool {
   var tried = app
   tried.fire()
   if tried.game == app.game { return true }  // The pulse was refused.
-  tried.dismiss()
-  tried.undo()
+  tried.press(:undo)
   tried.game.puzzle == app.game.puzzle
     and tried.game.played == app.game.played
     and tried.game.dropped is none
@@ -27,10 +26,10 @@ pub fn refusal_keeps_promise(app: App) -> Bool {
   promised = app.game.bed().after(app.aim)
   for undone in 0..undos {
     invariant tried.game.played.is_rewound(app.game.played, app.game.played.pulses.size - undone)
+    invariant tried.game.dropped is none
 
     if tried.game.bed() == promised { return false }
-    tried.dismiss()
-    tried.undo()
+    tried.press(:undo)
   }
 
   tried.game.bed() == promised
@@ -51,9 +50,9 @@ pub fn circle_is_announced(app: App) -> Bool {
   spec sent = tried.game.played
   for undone in 0..undos {
     invariant tried.game.played.is_rewound(sent, sent.pulses.size - undone)
+    invariant tried.game.dropped is none
 
-    tried.dismiss()
-    tried.undo()
+    tried.press(:undo)
   }
 
   tried.game.played.beds.find(promised) == tried.game.played.pulses.size
@@ -68,7 +67,6 @@ pub fn undo_reverses_restart(app: App) -> Bool {
 
   var tried = app
   tried.restart()
-  tried.dismiss()
-  tried.undo()
+  tried.press(:undo)
   tried.game == app.game and tried.aim == app.aim
 }

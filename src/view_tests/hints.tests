@@ -88,13 +88,13 @@ test "a hint gives any near finish" (level: EarlyLevel, to_go: Few, strays: [Pul
   var player = Player(level)
   hidden = copy player.app.game.puzzle.hidden
   for pulse in hidden.pulses[..max(hidden.pulses.size - 1 - to_go, 0)] {
-    player.app.aim_at(pulse.vent, pulse.strength)
-    player.app.fire()
+    player.app.press(:aim_at(pulse.vent, pulse.strength))
+    player.app.press(:fire)
   }
 
   for pulse in strays.filter_map(stray => stray) {
-    player.app.aim_at(pulse.vent % hidden.start().width(), pulse.strength)
-    player.app.fire()
+    player.app.press(:aim_at(pulse.vent % hidden.start().width(), pulse.strength))
+    player.app.press(:fire)
   }
 
   screen = player.press("h")
