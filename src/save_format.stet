@@ -31,9 +31,9 @@ pub fn decode(level: Level, contents: [u8]) -> Progress? {
   if save.level == level { save.progress } else { none }
 }
 
-// Which puzzle is open. The newline shows that no digit has been cut off.
-pub fn encode_open(level: Level) -> Text { "{level}\n" }
+// The bookmark says which puzzle is open. The newline shows that no digit has been cut off.
+pub fn encode_bookmark(level: Level) -> Text { "{level}\n" }
 
-pub fn decode_open(contents: [u8]) -> Level? {
+pub fn decode_bookmark(contents: [u8]) -> Level? {
   Level.of(try (try contents.strip_suffix("\n")).to_int())
 }

@@ -38,7 +38,7 @@ test "a save can't pass for another puzzle's" { expect decode(3, encode(2, sampl
 test "other bytes aren't a save" (contents: List<u8>) { expect decode(2, contents) is none }
 
 test "the open puzzle reads back, unless it's cut short" (level: Level) {
-  text = encode_open(level)
-  expect decode_open(text) == level
-  for size in 0..text.size { expect decode_open(text[..size]) is none }
+  text = encode_bookmark(level)
+  expect decode_bookmark(text) == level
+  for size in 0..text.size { expect decode_bookmark(text[..size]) is none }
 }

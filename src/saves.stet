@@ -1,5 +1,6 @@
-// Keeps the player's progress on disk. Each puzzle has a file of its own and one more says which is
-// open, so no key changes more than one file, and a file is only ever replaced whole.
+// Keeps the player's progress on disk. Each puzzle has a file of its own, and one more, the
+// bookmark, says which is open. So no key changes more than one file, and a file is only ever
+// replaced whole.
 part proofs/starting_again
 
 import io
@@ -25,21 +26,20 @@ type Access = not_yet | locked(folder: io.Stat) | second_copy
 pub type Saves {
   folder: Path?,
   access: Access = :not_yet,
-  // The open puzzle and its progress, when they were last looked at.
-  seen: (Level, Progress)? = none,
-  // What this copy has loaded from each puzzle's file or written there, and so may replace. After a
-  // write that failed, the file could hold either of two.
-  own: Map<Level, Frozen<List<Progress>>> = Map(),
+  // The open puzzle and its progress, when saving was last tried.
+  last_tried: (Level, Progress)? = none,
+  // What this copy has loaded from each puzzle's file or written there, and so may replace.
+  replaceable: Map<Level, Frozen<List<Progress>>> = Map(),
   // The puzzles whose files may differ from what the app has.
   pending: Set<Level> = Set(),
-  // What's been written as the open puzzle.
-  marked: Level? = none,
+  // What this copy has written in the bookmark, or none if that's in doubt.
+  bookmarked_level: Level? = none,
   // True once the terminal has had room for the game. Until then a damaged file stays where it is,
   // so that a later run finds it if this one never gets to tell the player.
   has_screen: Bool = false,
 }
 
-const marker_name = "open"
+const bookmark_name = "open"
 const puzzle_prefix = "puzzle-"
 
 // Opens the chosen puzzle, or else the one that was open last, with all that was saved.
@@ -80,16 +80,16 @@ fn Saves.hold_folder(edit self) -> Bool {
     return false
   }
 
-  @pending.extend(saved_levels(folder) + @own.keys())
-  @marked = none
+  @pending.extend(saved_levels(folder) + @replaceable.keys())
+  @bookmarked_level = none
   @access = :locked(opened.stat() else return false)
   FolderLock.hold(lock)
   true
 }
 
 fn Saves.last_open(self) -> Level? {
-  contents = read_file(try @folder, marker_name) catch _ { none }
-  save_format.decode_open(try contents)
+  contents = read_file(try @folder, bookmark_name) catch _ { none }
+  save_format.decode_bookmark(try contents)
 }
 
 // Returns the saves that are intact. The others stay pending.
@@ -100,7 +100,7 @@ fn Saves.load(edit self) -> Shelf {
     contents = read_file(folder, puzzle_name(level)) catch _ { none }
     if contents is some(saved) and save_format.decode(level, saved) is some(progress) {
       loaded.add_save(level, progress)
-      @own[level] = Frozen.of([progress])
+      @replaceable[level] = Frozen.of([progress])
       @pending.swap_remove(level)
     }
   }
@@ -108,22 +108,32 @@ fn Saves.load(edit self) -> Shelf {
   loaded
 }
 
-// If the app has changed since the last call, saves that, and whatever couldn't be saved before.
+// If the app has changed since saving was last tried, tries again.
 pub fn Saves.keep(edit self, edit app: App) {
-  now = (app.level, app.game.progress())
-  if @seen == now { return }
-  @seen = now
-  @pending.add(app.level)
-  app.report_saving(@catch_up(edit app) catch _ { false })
+  if @last_tried != (app.level, app.game.progress()) { @try_saving(edit app) }
 }
 
 // The first time that the game is about to be drawn, sets aside the damaged files that had to wait.
 pub fn Saves.note_screen(edit self, edit app: App) {
   if @has_screen { return }
   @has_screen = true
-  @seen = none
-  @keep(edit app)
+  @try_saving(edit app)
 }
+
+// Saves the open puzzle and whatever couldn't be saved before, and tells the app how that went.
+fn Saves.try_saving(edit self, edit app: App) {
+  @last_tried = (app.level, app.game.progress())
+  @pending.add(app.level)
+  app.report_saving(@catch_up(edit app) catch io.Error(_) { false })
+}
+
+// What became of a file, if the disk didn't fail. In the last two cases it's left as it is for now.
+type Outcome =
+  | up_to_date
+  // It's damaged, and the player can't be told yet.
+  | awaiting_screen
+  // It holds progress that the player hasn't been given, and they've played without it.
+  | not_loaded
 
 // Returns true if everything is saved. One file that fails doesn't hold up the others.
 fn Saves.catch_up(edit self, edit app: App) -> Bool {
@@ -144,68 +154,79 @@ fn Saves.catch_up(edit self, edit app: App) -> Bool {
   folder = @folder else return false
   if not @hold_folder() { return false }
   for level in @pending.keys() {
-    @save_puzzle(edit app, folder, level) catch _ { continue }
-    @pending.swap_remove(level)
+    outcome = @sync_puzzle(edit app, folder, level) catch io.Error(_) { continue }
+    if outcome is :up_to_date { @pending.swap_remove(level) }
   }
 
-  @mark_open(edit app, folder)
-  @pending.is_empty()
+  @sync_bookmark(edit app, folder) is :up_to_date and @pending.is_empty()
 }
 
-// The file holds progress that the player hasn't been given, and they've played without it.
-type NotLoaded {}
-
-fn Saves.save_puzzle(edit self, edit app: App, folder: Path, level: Level) {
-  name = puzzle_name(level)
-  var before = Progress {}
-  if read_file(folder, name) is some(contents) {
-    if save_format.decode(level, contents) is some(held) and not is_impossible(app, level, held) {
+// Makes the app and the puzzle's file agree, unless that would lose what the file holds.
+fn Saves.sync_puzzle(edit self, edit app: App, folder: Path, level: Level) -> Outcome {
+  on_disk = match inspect_save(app, folder, level) {
+    :missing => Progress {}
+    :damaged if not @has_screen => return :awaiting_screen
+    :damaged => {
+      set_aside(edit app, folder, puzzle_name(level))
+      Progress {}
+    }
+    :intact(held) => {
       app.take_up(level, held)
-      if not (@may_replace(level, held) or held == app.progress_at(level)) { fail NotLoaded {} }
-      before = held
-    } else {
-      @set_aside(edit app, folder, name)
+      if not (@may_replace(level, held) or held == app.progress_at(level)) { return :not_loaded }
+      held
     }
   }
 
-  now = app.progress_at(level)
-  if now != before {
-    @own[level] = Frozen.of([before, now])
-    io.save("{folder}/{name}", save_format.encode(level, now))
-  }
-
-  @own[level] = Frozen.of([now])
+  @write_save(folder, level, on_disk, app.progress_at(level))
+  :up_to_date
 }
 
-// True if no game could have left this progress. That can only be told of an opened puzzle.
-fn is_impossible(app: App, level: Level, progress: Progress) -> Bool {
-  app.opened_game(level) is some(game) and Game.restore(game.puzzle, progress) is none
+type SaveFile = missing | damaged | intact(Progress)
+
+fn inspect_save(app: App, folder: Path, level: Level) -> SaveFile {
+  contents = read_file(folder, puzzle_name(level)) else return :missing
+  held = save_format.decode(level, contents) else return :damaged
+
+  // Only an opened puzzle has been made, so only its pulses can be checked.
+  if app.opened_game(level) is some(game) and Game.restore(game.puzzle, held) is none {
+    return :damaged
+  }
+
+  :intact(held)
 }
 
 fn Saves.may_replace(self, level: Level, held: Progress) -> Bool {
-  @own.get(level) is some(versions) and versions.value.has(held)
+  @replaceable.get(level) is some(versions) and versions.value.has(held)
+}
+
+fn Saves.write_save(edit self, folder: Path, level: Level, on_disk: Progress, now: Progress) {
+  if now != on_disk {
+    // If the write fails, the file could hold either.
+    @replaceable[level] = Frozen.of([on_disk, now])
+    io.save("{folder}/{puzzle_name(level)}", save_format.encode(level, now))
+  }
+
+  @replaceable[level] = Frozen.of([now])
 }
 
 // This always writes at the start, which shows at once whether the folder can be written.
-fn Saves.mark_open(edit self, edit app: App, folder: Path) {
-  if @marked == app.level { return }
-  @marked = none
-  if read_file(folder, marker_name) is some(contents)
-      and save_format.decode_open(contents) is none {
-    @set_aside(edit app, folder, marker_name)
+fn Saves.sync_bookmark(edit self, edit app: App, folder: Path) -> Outcome {
+  if @bookmarked_level == app.level { return :up_to_date }
+  @bookmarked_level = none
+  if read_file(folder, bookmark_name) is some(contents)
+      and save_format.decode_bookmark(contents) is none {
+    if not @has_screen { return :awaiting_screen }
+    set_aside(edit app, folder, bookmark_name)
   }
 
-  io.save("{folder}/{marker_name}", save_format.encode_open(app.level))
-  @marked = app.level
+  io.save("{folder}/{bookmark_name}", save_format.encode_bookmark(app.level))
+  @bookmarked_level = app.level
+  :up_to_date
 }
-
-// The file is damaged, and the player can't be told yet.
-type NoScreen {}
 
 // Gives a damaged file the first free name. There could be a thousand, so it doesn't wait for the
 // disk: if the power fails first, the file is just found again.
-fn Saves.set_aside(self, edit app: App, folder: Path, name: Str) {
-  if not @has_screen { fail NoScreen {} }
+fn set_aside(edit app: App, folder: Path, name: Str) {
   var number = 1
   loop {
     io.rename_new(

@@ -368,16 +368,16 @@ test "a damaged save is announced on the first screen that's large enough" with 
   })
 }
 
-type Damage = note | open_puzzle | other_puzzle | forgery
+type Damage = bookmark | open_puzzle | other_puzzle | forgery
 type Exit = quit | ctrl_c | hangup | kill
 type SmallRun { is_narrow: Bool, has_number: Bool, exit: Exit }
 
 test "no runs in a small terminal cost the news of any damage" (damage: Damage, runs: [SmallRun; 2])
     with scenarios {
   on_machine(scene: () => {
-    write_file("/state/sand/open", save_format.encode_open(4))
+    write_file("/state/sand/open", save_format.encode_bookmark(4))
     match damage {
-      :note => write_file("/state/sand/open", "sand")
+      :bookmark => write_file("/state/sand/open", "sand")
       :open_puzzle => write_file("/state/sand/puzzle-4", "sand")
       :other_puzzle => write_file("/state/sand/puzzle-9", "sand")
       :forgery =>
@@ -413,7 +413,7 @@ test "no runs in a small terminal cost the news of any damage" (damage: Damage, 
   })
 }
 
-test "the puzzle that's named is noted as open, even in a small terminal" with scenarios {
+test "the puzzle that's named is bookmarked, even in a small terminal" with scenarios {
   on_machine(scene: () => {
     write_file("/state/sand/puzzle-7", "sand")
     var window = Window.too_small("7")
@@ -577,7 +577,7 @@ test "a save that can be read again before its puzzle is opened is loaded then" 
   })
 }
 
-test "a note of the open puzzle that can't be read is left alone too" with scenarios {
+test "a bookmark that can't be read is left alone too" with scenarios {
   on_machine(scene: () => {
     var window = Window("2")
     _ = window.press("")
