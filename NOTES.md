@@ -25,7 +25,7 @@
 
 ### Grains and puzzles
 - Rising grains pass through those that stay, which keep their order. A place that two grains share never looks like a single grain, whether resting, moving or aimed at.
-- Among lifted grains of one weight, the lowest drops first.
+- Among lifted grains of one weight, the lowest drops first. The forecast lists the lifted grains in the order that they'll drop, each with where it will land.
 - A column holds ten grains. A grain that spills against a full column or a bank slides back to the vent's column, and has still used its turn.
 - A picture is matched by color, and not just by weight.
 - Every third puzzle has from one to three garnets, which are heavy. All have to be on top of their columns at once.
@@ -33,7 +33,6 @@
 - If 200 tries made no puzzle for a number, it would get puzzle 2, or puzzle 3 in place of one with garnets, though the list would give the title and par that were meant. No such number is known.
 
 ### Play
-- There's no limit on pulses. Par or better earns three stars, up to two over earns two, and any other solution one. Undo, hints and watching the hidden pulses cost no stars.
 - This attempt's beds are the first one and those after each pulse in my count, and not those that I've undone or left by starting over. Beds are the same if every column has the same colors in the same order.
 - A refusal gives the first reason that applies: a solved puzzle, an empty column, no change, or an earlier bed, for which it names the fewest undos. No grains move, and my aim stays.
 - A hint uses only pulses that would be counted. If several begin a shortest finish, it takes the leftmost vent, and then the lowest strength.

@@ -41,6 +41,26 @@ test "the forecast lists the grains as they'll drop" {
   expect player.press("2" + up).contains("Will drop •••↓  • ←  • →")
 }
 
+test "the example in README.md runs as shown" {
+  var player = Player()
+  before = player.press(up)
+  _ = player.press(" ")
+  after = player.watch()
+  rows = List.filled_by(7, row => [before, after].map(screen => {
+    screen.lines()[11 + row].char_list()[13..38].map(cell => "{cell}").join("")
+  }))
+
+  expect rows.map(beds => beds.join("        ")) == [
+    "░░░░░     ▐•••▌     ░░░░░        ░░░░░               ░░░░░",
+    "░░░░░     ▐ • ▌     ░░░░░        ░░░░░               ░░░░░",
+    "  1       ▐•••▌     ░░░░░        ░░░░░     ▐•••▌     ░░░░░",
+    "  2       ↑ • ↑     ░░░░░          2       ▐•••▌     ░░░░░",
+    "  5       ↑•••↑     ░░░░░          3       ↑ • ↑     ░░░░░",
+    "  6       ↑ • ↑     ░░░░░          6  ▐ • ▌↑•••↑▐ • ▌░░░░░",
+    "░░░░░░ △ ░░ ▲ ░░ △ ░░░░░░        ░░░░░░ △ ░░ ▲ ░░ △ ░░░░░░",
+  ]
+}
+
 test "solving a puzzle earns stars, once the grains have settled" {
   var player = Player()
   expect not player.press("2{up}{up}{up} ").contains("Solved")
