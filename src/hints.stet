@@ -1,11 +1,9 @@
 // Chooses a hint.
 part proofs/following_hints
 
-import ./finish { Finish, can_finish, more_will_do, near_finish }
+import ./finish { Finish, can_finish, near_finish }
 import ./game { Game }
 import ./pulse { Pulse }
-import ./puzzle { Puzzle }
-import ./trail { Trail }
 
 pub type Hint = finish(Finish) | next_hidden(Pulse) | undo(Size)
 

@@ -1,6 +1,10 @@
 // What a player who follows the hints can rely on.
 part of hints
 
+import ../finish { more_will_do }
+import ../puzzle { Puzzle }
+import ../trail { Trail }
+
 // Does what the hint says.
 fn follow_hint(edit game: Game) {
   require not game.is_solved()
